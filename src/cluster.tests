@@ -1,0 +1,87 @@
+// These tests visit every state that a small recall can reach, whatever the network does.
+import ./samples { Sample, a0, a1, b0, b1, c0, c1, calibrations_among, calibrations_of, traced_to }
+
+type FewPairs = List<(Sample, Sample)> where it.size <= 7
+
+fn Cluster.next_states(self) -> List<Cluster> {
+  var states = List<Cluster>()
+  for message in @sent {
+    var next = self
+    _ = next.deliver(message)
+    states.push(next)
+  }
+
+  for instrument in @nodes.flat_map(node => node.waiting.keys()) {
+    var next = self
+    _ = next.finish_recheck(instrument)
+    states.push(next)
+  }
+
+  states
+}
+
+// The same for two states that differ only in the order that things happened.
+fn Cluster.fingerprint(self) -> List<Text> {
+  var facts = @sent.map(message => "sent {message}")
+  facts += @rechecks.map(instrument => "rechecked {instrument}")
+  for node in @nodes {
+    facts.push("{node.lab} {node.role} {node.has_announced}")
+    facts += node.waiting.map(instrument => "waiting {instrument}")
+    facts += node.unanswered.map(notice => "unanswered {notice}")
+  }
+
+  facts.sorted()
+}
+
+// Lets each lab finish a recheck and retry its notices, over a network that loses nothing.
+fn Cluster.run_calm_round(edit self) {
+  for lab in 0..@nodes.size {
+    if @nodes[lab].next_recheck() is some(instrument) { _ = @finish_recheck(instrument) }
+    var in_flight = @nodes[lab].unanswered.map(notice => Message.notice(notice))
+    while in_flight.pop() is some(message) { in_flight += @deliver(message) }
+  }
+}
+
+fn check_state(cluster: Cluster, traced: Set<Instrument>) {
+  rechecked = Set.of(cluster.rechecks)
+  expect rechecked.size == cluster.rechecks.size
+  expect traced.has_all(rechecked)
+  if cluster.nodes.any(node => node.has_announced) {
+    expect rechecked == traced
+    expect cluster.nodes.all(node => node.waiting.is_empty() and node.unanswered.is_empty())
+  }
+
+  // Each round finishes a recheck or answers a notice, and an instrument causes two at most.
+  var calm = copy cluster
+  for _ in 0..3 * traced.size { calm.run_calm_round() }
+  expect calm.nodes[0].has_announced
+}
+
+fn check_every_state(calibrations: [Calibration]) {
+  traced = traced_to(a0, calibrations)
+  var unvisited: List<Cluster> = [Cluster(3, calibrations, a0)], seen = Set<List<Text>>()
+  while unvisited.pop() is some(cluster) {
+    check_state(cluster, traced)
+    for next in cluster.next_states() {
+      if seen.put(next.fingerprint()) { unvisited.push(next) }
+    }
+  }
+}
+
+test "a standard that calibrated nothing" { check_every_state(calibrations_of([(b0, a0)])) }
+
+test "paths that merge" {
+  check_every_state(calibrations_of([(a0, b0), (a0, c0), (b0, c1), (c0, c1), (c1, b1)]))
+}
+
+test "a loop back through the originating lab" {
+  check_every_state(calibrations_of([(a0, b0), (b0, a0), (b0, a1), (a1, b1), (b1, c0)]))
+}
+
+test "two labs that may each become the other's parent" {
+  check_every_state(calibrations_of([(a0, b0), (a0, c0), (b0, c1), (c0, b1), (c1, b1), (b1, c1)]))
+}
+
+test "any small records" (pairs: FewPairs) {
+  check_every_state(calibrations_of([(a0, b0)]) + calibrations_among(pairs))
+}
