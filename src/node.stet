@@ -4,9 +4,15 @@
 // A Node is exactly what the lab saves. Whoever runs one has to:
 // - save it after each call, before sending any message that the call returned;
 // - keep rechecking `next_recheck()` while there is one;
-// - keep resending each notice in `unanswered`.
+// - keep resending each notice in `unanswered`, at the waits that are given below.
 // A restart needs no rule of its own, since those last two pick up whatever was interrupted.
 import ./records { Instrument, Lab, Records }
+
+pub const first_retry_wait = 1s
+const longest_retry_wait = 16s
+
+// A lab may rightly hold a notice for a long time, so retries slow down. They never stop.
+pub fn next_retry_wait(wait: Duration) -> Duration { min(wait * 2, longest_retry_wait) }
 
 // The lab that owns `suspect` tells a lab that relied on it. There is only one such notice in a
 // recall, so it needs no sequence number.

@@ -1,0 +1,84 @@
+import ./faults { Percent }
+import ./records { Calibration }
+import ./samples { Sample, a0, a1, b0, b1, c0, c1, calibrations_among, calibrations_of, traced_to }
+
+const tangle =
+  calibrations_of([(a0, b0), (a0, c0), (b0, c1), (c0, b1), (b1, a1), (c1, a1), (a1, b0)])
+
+// Runs a recall of a0 to its end, and judges it by its events alone, which it returns.
+fn watch(lab_count: Size, calibrations: [Calibration], faults: Faults, seed: u64) -> List<Event> {
+  traced = traced_to(a0, calibrations)
+
+  // Once it's calm, every notice is retried within 16s. After that, an instrument takes at most
+  // one recheck, one notice and one acknowledgement.
+  deadline = faults.calm_after + 16s + 600ms * traced.size
+
+  var simulation = Simulation(Cluster(lab_count, calibrations, a0), faults, seed)
+  var history = List<Event>(), rechecked = Set<Instrument>(), unanswered = Set<Notice>()
+  var is_announced = false
+  while simulation.step() {
+    expect is_announced or simulation.now <= deadline
+    history.extend(simulation.events)
+    for event in simulation.events {
+      match event {
+        :rechecked(instrument) => expect traced.has(instrument) and rechecked.add(instrument)
+        :sent(:notice(notice)) | :retried(notice) => unanswered.add(notice)
+        :received(:ack(notice)) => unanswered.swap_remove(notice)
+        :announced(lab) => {
+          expect lab == a0.lab and not is_announced
+          is_announced = true
+        }
+        else => {}
+      }
+
+      if is_announced {
+        expect rechecked.size == traced.size and unanswered.is_empty()
+      }
+    }
+  }
+
+  expect is_announced
+  history
+}
+
+test "with no faults, a notice and its acknowledgement are each sent once" (seed: u64) {
+  notice = Notice { suspect: a0, to: 1 }
+  expect watch(2, calibrations_of([(a0, b0)]), Faults { calm_after: 0s }, seed) == [
+    :rechecked(a0),
+    :sent(:notice(notice)),
+    :received(:notice(notice)),
+    :took_parent(notice),
+    :rechecked(b0),
+    :sent(:ack(notice)),
+    :received(:ack(notice)),
+    :announced(0),
+  ]
+}
+
+test "retries outlast an hour in which every message is lost" (seed: u64) {
+  history = watch(3, tangle, Faults { loss: 100, calm_after: 1h }, seed)
+  expect history.count(event => event is :lost(_)) >= 3600 / 16
+}
+
+test "copies that arrive after completion change nothing" {
+  history = watch(3, tangle, Faults { repeat: 100, delay: 1h }, 1)
+  announced_at = history.find(:announced(0)) else panic("watch has seen it")
+  expect history[announced_at..].any(event => event is :received(:notice(_)))
+}
+
+test "the rules hold for any records and any faults" (
+  pairs: List<(Sample, Sample)>,
+  loss: Percent,
+  repeat: Percent,
+  delay_ms: u16,
+  seed: u64,
+) {
+  faults = Faults { loss, repeat, delay: Duration.from_ms(delay_ms) }
+  _ = watch(3, calibrations_among(pairs), faults, seed)
+}
+
+test "the rules hold for merging, looping paths under many seeds" {
+  for seed in 0..500 {
+    _ = watch(3, tangle, Faults { loss: 30, repeat: 30, delay: 5s }, u64(seed))
+  }
+}
