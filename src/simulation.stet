@@ -1,12 +1,14 @@
 // Runs a cluster in simulated time, with a network, a bench and retry timers for its nodes.
 import random { Rng }
 import ./cluster { Cluster }
-import ./faults { Faults, random_duration }
+import ./faults { CrashPoint, Faults, random_duration }
 import ./node { Message, Notice, first_retry_wait, next_retry_wait }
 import ./records { Instrument, Lab }
 
 const shortest_recheck = 50ms
 const longest_recheck = 500ms
+const shortest_outage = 100ms
+const longest_outage = 3s
 
 // What an onlooker sees.
 pub type Event =
@@ -18,6 +20,9 @@ pub type Event =
   | took_parent(Notice)
   | rechecked(Instrument)
   | announced(Lab)
+  | crashed(Lab, CrashPoint)
+  | interrupted(Instrument)
+  | restarted(Lab)
 
 // What makes a lab take a step.
 type Input =
@@ -26,13 +31,14 @@ type Input =
   | recheck_done(Instrument)
   | retry_due(notice: Notice, waited: Duration)
 
-// `order` breaks ties, so that inputs due at one time come in the order they were scheduled.
-data Scheduled { due: Duration, order: Int, lab: Lab, input: Input }
+// `order` breaks ties, so that inputs due at one time come in the order they were scheduled. `boot`
+// is the lab's at that time, which tells whether a crash has since wiped out a timer.
+data Scheduled { due: Duration, order: Int, lab: Lab, boot: Int, input: Input }
 
 fn is_sooner(a: Scheduled, b: Scheduled) -> Bool { (a.due, a.order) < (b.due, b.order) }
 
-// What a lab has besides its saved state.
-data Machine { is_rechecking: Bool = false }
+// What a lab has besides its saved state. A crash ends one boot, with its timers and its recheck.
+data Machine { boot: Int = 0, is_down: Bool = false, on_bench: Instrument? = none }
 
 pub type Simulation {
   pub readonly cluster: Cluster,
@@ -59,22 +65,54 @@ pub fn Simulation.step(edit self) -> Bool {
   @events.clear()
   next = @agenda.pop(is_sooner) else return false
   @now = next.due
-  @handle(next.lab, next.input)
-  @keep_bench_busy(next.lab)
+  machine = @machines[next.lab]
+  if next.input is :arrival(message) {
+    if machine.is_down { @events.push(:lost(message)) } else { @run_lab(next.lab, next.input) }
+  } else if next.boot == machine.boot {
+    @run_lab(next.lab, next.input)
+  }
+
   true
 }
 
-fn Simulation.handle(edit self, lab: Lab, input: Input) {
+fn Simulation.run_lab(edit self, lab: Lab, input: Input) {
+  if input is :start and replace(edit @machines[lab].is_down, false) {
+    @events.push(:restarted(lab))
+  }
+
+  match @faults.crash_point(@now, edit @rng) {
+    none => {
+      for message in @handle(lab, input) { @send(message) }
+      @keep_bench_busy(lab)
+    }
+    some(:before_saving) => {
+      if input is :arrival(message) { @events.push(:lost(message)) }
+      @crash(lab, :before_saving)
+    }
+    some(:after_saving) => {
+      messages = @handle(lab, input)
+      sent_count = @rng.between(0, messages.size)
+      for message in messages[..sent_count] { @send(message) }
+      @crash(lab, :after_saving)
+    }
+  }
+}
+
+// Updates the lab's saved state, and returns the new messages that it has to send.
+fn Simulation.handle(edit self, lab: Lab, input: Input) -> List<Message> {
   role_before = @cluster.nodes[lab].role
   had_announced = @cluster.nodes[lab].has_announced
   messages: List<Message> = match input {
-    :start => []
+    :start => {
+      for notice in @cluster.nodes[lab].unanswered.keys() { @retry(notice, first_retry_wait) }
+      []
+    }
     :arrival(message) => {
       @events.push(:received(message))
       @cluster.deliver(message)
     }
     :recheck_done(instrument) => {
-      @machines[lab].is_rechecking = false
+      @machines[lab].on_bench = none
       @events.push(:rechecked(instrument))
       @cluster.finish_recheck(instrument)
     }
@@ -90,13 +128,21 @@ fn Simulation.handle(edit self, lab: Lab, input: Input) {
   }
 
   if node.has_announced and not had_announced { @events.push(:announced(lab)) }
-  for message in messages { @send(message) }
+  messages
+}
+
+fn Simulation.crash(edit self, lab: Lab, point: CrashPoint) {
+  @events.push(:crashed(lab, point))
+  if @machines[lab].on_bench is some(instrument) { @events.push(:interrupted(instrument)) }
+  @machines[lab] = Machine { boot: @machines[lab].boot + 1, is_down: true }
+  outage = random_duration(shortest_outage, longest_outage, edit @rng)
+  @schedule(outage, lab, :start)
 }
 
 fn Simulation.keep_bench_busy(edit self, lab: Lab) {
-  if @machines[lab].is_rechecking { return }
+  if @machines[lab].on_bench is not none { return }
   instrument = @cluster.nodes[lab].next_recheck() else return
-  @machines[lab].is_rechecking = true
+  @machines[lab].on_bench = instrument
   length = random_duration(shortest_recheck, longest_recheck, edit @rng)
   @schedule(length, lab, :recheck_done(instrument))
 }
@@ -125,6 +171,7 @@ fn Simulation.transmit(edit self, message: Message) {
 }
 
 fn Simulation.schedule(edit self, wait: Duration, lab: Lab, input: Input) {
-  @agenda.push(Scheduled { due: @now + wait, order: @scheduled_count, lab, input }, is_sooner)
+  boot = @machines[lab].boot
+  @agenda.push(Scheduled { due: @now + wait, order: @scheduled_count, lab, boot, input }, is_sooner)
   @scheduled_count += 1
 }

@@ -9,9 +9,9 @@ const tangle =
 fn watch(lab_count: Size, calibrations: [Calibration], faults: Faults, seed: u64) -> List<Event> {
   traced = traced_to(a0, calibrations)
 
-  // Once it's calm, every notice is retried within 16s. After that, an instrument takes at most
-  // one recheck, one notice and one acknowledgement.
-  deadline = faults.calm_after + 16s + 600ms * traced.size
+  // Once it's calm, every lab is up and every notice is retried within 3s + 16s. After that, an
+  // instrument takes at most one recheck, one notice and one acknowledgement.
+  deadline = faults.calm_after + 3s + 16s + 600ms * traced.size
 
   var simulation = Simulation(Cluster(lab_count, calibrations, a0), faults, seed)
   var history = List<Event>(), rechecked = Set<Instrument>(), unanswered = Set<Notice>()
@@ -60,6 +60,32 @@ test "retries outlast an hour in which every message is lost" (seed: u64) {
   expect history.count(event => event is :lost(_)) >= 3600 / 16
 }
 
+test "a recall survives labs that crash at every step" (seed: u64) {
+  history = watch(3, tangle, Faults { crash: 100 }, seed)
+  crashes = history.count(event => event is :crashed(_, _))
+  expect crashes >= 20 and history.count(event => event is :restarted(_)) == crashes
+}
+
+test "a restart takes up whatever the crash cut short" {
+  notice = Notice { suspect: a0, to: 1 }
+  var history = List<Event>()
+  for seed in 0..200 {
+    history += watch(2, calibrations_of([(a0, b0)]), Faults { crash: 30 }, u64(seed))
+  }
+
+  // These are the awkward moments, which some of those runs have to have met.
+  moments: List<(Event, Event)> = [
+    (:crashed(1, :before_saving), :interrupted(b0)),
+    (:rechecked(a0), :crashed(0, :after_saving)),        // The notice wasn't sent.
+    (:took_parent(notice), :crashed(1, :after_saving)),  // The recheck wasn't started.
+    (:rechecked(b0), :crashed(1, :after_saving)),        // The acknowledgement wasn't sent.
+    (:announced(0), :crashed(0, :after_saving)),
+  ]
+  for moment in moments {
+    expect any at in 1..history.size { (history[at - 1], history[at]) == moment }
+  }
+}
+
 test "copies that arrive after completion change nothing" {
   history = watch(3, tangle, Faults { repeat: 100, delay: 1h }, 1)
   announced_at = history.find(:announced(0)) else panic("watch has seen it")
@@ -70,15 +96,16 @@ test "the rules hold for any records and any faults" (
   pairs: List<(Sample, Sample)>,
   loss: Percent,
   repeat: Percent,
+  crash: Percent,
   delay_ms: u16,
   seed: u64,
 ) {
-  faults = Faults { loss, repeat, delay: Duration.from_ms(delay_ms) }
+  faults = Faults { loss, repeat, crash, delay: Duration.from_ms(delay_ms) }
   _ = watch(3, calibrations_among(pairs), faults, seed)
 }
 
 test "the rules hold for merging, looping paths under many seeds" {
   for seed in 0..500 {
-    _ = watch(3, tangle, Faults { loss: 30, repeat: 30, delay: 5s }, u64(seed))
+    _ = watch(3, tangle, Faults { loss: 30, repeat: 30, crash: 20, delay: 5s }, u64(seed))
   }
 }
