@@ -1,4 +1,5 @@
 // What goes wrong in a simulated run, and for how long.
+import cli
 import random { Rng }
 
 pub type Percent = Int where 0 <= it <= 100
@@ -14,6 +15,8 @@ pub data Faults {
   crash: Percent = 5,      // percent of a lab's steps in which it crashes
   calm_after: Span = 60s,  // when failures stop
 }
+
+pub Faults is cli.Cli
 
 // In a step, a lab saves its new state all at once, and then sends its messages one by one.
 pub type CrashPoint = before_saving | after_saving

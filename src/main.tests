@@ -1,0 +1,74 @@
+// These tests run the real main on a simulated machine.
+import server/scenarios { CommandResult, run_command }
+
+const mass: Str = embed "../examples/mass.txt"
+
+fn with_tool(scene: fn()) {
+  scenarios.run(main, autostart: false, files: [("mass.txt", mass)], scene)
+}
+
+fn refusal(message: Str) -> CommandResult {
+  CommandResult { exit_code: 2, stderr: "recall: {message}\n" }
+}
+
+test "a trace shows each event, and the summary counts them" with scenarios {
+  expected = """
+       0.322s  rechecked a/x
+       0.322s  sent notice to b about a/x
+       0.322s  repeated notice to b about a/x
+       0.580s  received notice to b about a/x
+       0.580s  b took a as its parent
+       0.658s  received notice to b about a/x
+       1.009s  rechecked b/y
+       1.009s  sent ack from b about a/x
+       1.009s  lost ack from b about a/x
+       1.322s  retried notice to b about a/x
+       1.525s  received notice to b about a/x
+       1.525s  sent ack from b about a/x
+       1.680s  received ack from b about a/x
+       1.680s  a announced completion
+       1.680s  a crashed after saving
+       3.734s  a restarted
+    Rechecked 2 of 2 on record:
+       0.322s  a/x
+       1.009s  b/y
+    Messages: 3 sent, 1 retried, 1 lost, 1 repeated
+    Crashes: 1, of which 0 interrupted a recheck
+    a announced completion at 1.680s
+
+    """
+  with_tool(() => {
+    expect run_command("run - a/x --trace --seed 8 --crash 25 --repeat 30", input: "a/x -> b/y")
+      == CommandResult { stdout: expected }
+  })
+}
+
+test "the example's recalls list just what traces back" (seed: u64) with scenarios {
+  (standard, others) = each(
+    (
+      "national/kilogram",
+      "national/check-weight north/weights pharmacy/balance pharmacy/pipette south/comparator south/weights",
+    ),
+    ("national/thermometer", "bakery/oven-probe pharmacy/pipette"),
+    ("pharmacy/pipette", ""),
+  )
+  with_tool(() => {
+    ran = run_command("run mass.txt {standard} --seed {seed}")
+    lines = ran.stdout.lines()
+    listed = lines[1..lines.size - 3].filter_map(line => line.words().last())
+    expect ran.exit_code == 0
+    expect listed[0] == standard and listed[1..].sorted().join(" ") == others
+    expect lines[lines.size - 1].starts_with("{standard.cut('/').0} announced completion")
+  })
+}
+
+test "bad input is refused" with scenarios {
+  with_tool(() => {
+    expect run_command("run missing a/x") == refusal("\"missing\": no such file or folder")
+    expect run_command("run mass.txt north/kilogram")
+      == refusal("the records don't mention north/kilogram")
+    expect run_command("run - a/x", input: "a/x -> b/y\nb/y c/z\n")
+      == refusal("line 2: expected LAB/NAME -> LAB/NAME")
+    expect run_command("run - a/x --loss 101") == refusal("--loss must be 0 to 100 (see --help)")
+  })
+}

@@ -1,0 +1,79 @@
+// Puts a run into words: a line for each event, and a summary at the end.
+import ./node { Message }
+import ./records { Instrument, Lab }
+import ./register { Register }
+import ./simulation { Event }
+
+pub fn trace_line(register: Register, now: Duration, event: Event) -> Text {
+  "{seconds(now).pad_start(9)}  {describe(register, event)}\n"
+}
+
+fn describe(register: Register, event: Event) -> Text {
+  match event {
+    :sent(message) => "sent {describe_message(register, message)}"
+    :retried(notice) => "retried {describe_message(register, :notice(notice))}"
+    :lost(message) => "lost {describe_message(register, message)}"
+    :repeated(message) => "repeated {describe_message(register, message)}"
+    :received(message) => "received {describe_message(register, message)}"
+    :took_parent(notice) =>
+      "{register.lab_name(notice.to)} took {register.lab_name(notice.suspect.lab)} as its parent"
+    :rechecked(instrument) => "rechecked {register.full_name(instrument)}"
+    :announced(lab) => "{register.lab_name(lab)} announced completion"
+    :crashed(lab, :before_saving) => "{register.lab_name(lab)} crashed before saving"
+    :crashed(lab, :after_saving) => "{register.lab_name(lab)} crashed after saving"
+    :interrupted(instrument) => "interrupted the recheck of {register.full_name(instrument)}"
+    :restarted(lab) => "{register.lab_name(lab)} restarted"
+  }
+}
+
+fn describe_message(register: Register, message: Message) -> Text {
+  match message {
+    :notice(notice) =>
+      "notice to {register.lab_name(notice.to)} about {register.full_name(notice.suspect)}"
+    :ack(notice) =>
+      "ack from {register.lab_name(notice.to)} about {register.full_name(notice.suspect)}"
+  }
+}
+
+fn seconds(time: Duration) -> Text { "{time.ms() / 1000}.{(time.ms() % 1000).zero_pad(3)}s" }
+
+pub type Summary {
+  rechecks: List<(Duration, Instrument)> = [],
+  announcement: (Duration, Lab)? = none,
+  sent: Int = 0,
+  retried: Int = 0,
+  lost: Int = 0,
+  repeated: Int = 0,
+  crashes: Int = 0,
+  interrupted: Int = 0,
+}
+
+pub fn Summary.new() -> Summary { Summary {} }
+
+pub fn Summary.add(edit self, now: Duration, event: Event) {
+  match event {
+    :rechecked(instrument) => @rechecks.push((now, instrument))
+    :announced(lab) => @announcement = (now, lab)
+    :sent(_) => @sent += 1
+    :retried(_) => @retried += 1
+    :lost(_) => @lost += 1
+    :repeated(_) => @repeated += 1
+    :crashed(_, _) => @crashes += 1
+    :interrupted(_) => @interrupted += 1
+    :received(_) | :took_parent(_) | :restarted(_) => {}
+  }
+}
+
+// For a run that has ended.
+pub fn Summary.text(self, register: Register) -> Text {
+  (announced_at, origin) = @announcement else panic("a run ends only after completion")
+  var text = "Rechecked {@rechecks.size} of {register.instrument_count()} on record:\n"
+  for (time, instrument) in @rechecks {
+    text.add("{seconds(time).pad_start(9)}  {register.full_name(instrument)}\n")
+  }
+
+  text.add("Messages: {@sent} sent, {@retried} retried, {@lost} lost, {@repeated} repeated\n")
+  text.add("Crashes: {@crashes}, of which {@interrupted} interrupted a recheck\n")
+  text.add("{register.lab_name(origin)} announced completion at {seconds(announced_at)}\n")
+  text
+}
