@@ -2,6 +2,7 @@ import cli
 import io
 import ./cluster { Cluster }
 import ./faults { Faults }
+import ./invent { Plan }
 import ./register { Register }
 import ./report { Summary }
 import ./simulation { Simulation }
@@ -9,6 +10,7 @@ import ./simulation { Simulation }
 // Spreads a calibration recall between labs, over an unreliable simulated network.
 type Command =
   | run(records: cli.FileOrDash, standard: Text, Run, Faults)  // recall STANDARD, given as LAB/NAME
+  | invent(Plan)  // print made-up records, in which lab1/gauge1 is a standard
 
 data Run {
   seed: u64 = 1,  // the same seed gives the same run
@@ -21,6 +23,10 @@ fn main() -> u8 {
   command = cli.read<Command>("recall") catch e { return cli.report(e) }
   match command {
     :run(file, standard, options, faults) => run(file, standard, options, faults)
+    :invent(plan) => {
+      io.with_stdout(print => invent.write_records(plan, line => print(line)))
+      0
+    }
   }
 }
 

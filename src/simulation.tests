@@ -1,5 +1,7 @@
 import ./faults { Percent }
+import ./invent
 import ./records { Calibration }
+import ./register
 import ./samples { Sample, a0, a1, b0, b1, c0, c1, calibrations_among, calibrations_of, traced_to }
 
 const tangle =
@@ -108,4 +110,12 @@ test "the rules hold for merging, looping paths under many seeds" {
   for seed in 0..500 {
     _ = watch(3, tangle, Faults { loss: 30, repeat: 30, crash: 20, delay: 5s }, u64(seed))
   }
+}
+
+test "the rules hold for made-up records of many labs" (seed: u64) {
+  var text = ""
+  plan = invent.Plan { labs: 20, instruments: 4, calibrations: 160, seed }
+  invent.write_records(plan, line => text.add(line))
+  everyone = register.parse(text)
+  _ = watch(everyone.lab_count(), everyone.calibrations, Faults { delay: 3s }, seed)
 }

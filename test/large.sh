@@ -1,0 +1,40 @@
+#!/bin/sh
+# Runs large recalls through the built program, and compares what it rechecks with a plain search.
+set -e
+
+# Prints each instrument that the file `records` traces back to $1, once.
+trace_back() {
+  awk -v standard="$1" '
+    { calibrated[$1, ++count[$1]] = $3 }
+    END {
+      queue[size = 1] = standard
+      seen[standard] = 1
+      for (at = 1; at <= size; at++) {
+        print queue[at]
+        for (n = 1; n <= count[queue[at]]; n++) {
+          found = calibrated[queue[at], n]
+          if (!seen[found]++) queue[++size] = found
+        }
+      }
+    }' records
+}
+
+check_recall() {
+  "$PROGRAM" run records "$1" > report
+  tail -n 1 report | grep "^${1%/*} announced completion"
+  trace_back "$1" | sort > expected
+  awk 'NF == 2 { print $2 }' report | sort | cmp - expected
+}
+
+echo "A tangle"
+"$PROGRAM" invent --labs 1000 --instruments 50 --calibrations 100000 > records
+check_recall lab1/gauge1
+test "$(wc -l < expected)" -gt 10000
+
+echo "One long loop"
+awk 'BEGIN { for (n = 0; n < 5000; n++) print "lab" n "/x -> lab" (n + 1) % 5000 "/x" }' > records
+check_recall lab17/x
+
+echo "One standard with many customers"
+awk 'BEGIN { for (n = 0; n < 20000; n++) print "hub/x -> lab" n "/x" }' > records
+check_recall hub/x
