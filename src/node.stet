@@ -8,6 +8,8 @@
 // A restart needs no rule of its own, since those last two pick up whatever was interrupted.
 import ./records { Instrument, Lab, Records }
 
+part steps
+
 pub const first_retry_wait = 1s
 const longest_retry_wait = 16s
 
@@ -55,12 +57,21 @@ pub fn Node.has_recalled(self, instrument: Instrument) -> Bool {
 pub fn Node.has_work(self) -> Bool { not @waiting.is_empty() or not @unanswered.is_empty() }
 
 pub fn Node.next_recheck(self) -> Instrument? {
+  claim if result is some(instrument) { @waiting.has(instrument) } else { @waiting.is_empty() }
+
   if @waiting.is_empty() { none } else { @waiting.key_at(0) }
 }
 
 // Returns the messages to send.
 pub fn Node.receive(edit self, message: Message) -> List<Message> {
   require message.receiver() == @lab
+
+  claim if (old self).is_consistent() {
+    match message {
+      :notice(notice) => is_notice_step(old self, notice, self, result)
+      :ack(notice) => is_ack_step(old self, notice, self, result)
+    }
+  }
 
   match message {
     :notice(notice) => @receive_notice(notice)
@@ -71,6 +82,8 @@ pub fn Node.receive(edit self, message: Message) -> List<Message> {
 // Records a recheck, and passes the recall on from that instrument. Returns the messages to send.
 pub fn Node.finish_recheck(edit self, instrument: Instrument) -> List<Message> {
   require @waiting.has(instrument)
+
+  claim if (old self).is_consistent() { is_recheck_step(old self, instrument, self, result) }
 
   @waiting.swap_remove(instrument)
   @rechecked.add(instrument)
@@ -95,14 +108,48 @@ fn Node.receive_ack(edit self, notice: Notice) -> List<Message> {
 }
 
 fn Node.recall_own_instruments(edit self, suspect: Instrument) {
-  for instrument in @records.calibrated_from(suspect) {
+  claim identical(self, Node { ..old self, waiting: @waiting })
+  claim every instrument: Instrument {
+    @waiting.has(instrument)
+      == ((old @waiting).has(instrument)
+        or (@is_affected(instrument, suspect) and not @rechecked.has(instrument)))
+  }
+
+  calibrated = @records.calibrated_from(suspect)
+  for at, instrument in calibrated {
+    invariant every other: Instrument {
+      @waiting.has(other)
+        == ((old @waiting).has(other)
+          or (calibrated[..at].has(other) and other.lab == @lab and not @rechecked.has(other)))
+    }
+
     if instrument.lab == @lab and not @rechecked.has(instrument) { @waiting.add(instrument) }
   }
 }
 
 fn Node.notify_customers(edit self, suspect: Instrument) -> List<Message> {
+  claim identical(self, Node { ..old self, unanswered: @unanswered })
+  claim notifies_customers(old self, suspect, self, result)
+  claim every message in result { message is :notice(_) }
+
   var messages = List<Message>()
-  for instrument in @records.calibrated_from(suspect) {
+  calibrated = @records.calibrated_from(suspect)
+  for at, instrument in calibrated {
+    invariant every notice: Notice {
+      @unanswered.has(notice) == ((old @unanswered).has(notice) or messages.has(:notice(notice)))
+    }
+
+    invariant every message in messages {
+      message is :notice(notice)
+        and notice.suspect == suspect
+        and @is_customer(notice.to, suspect)
+        and not (old @unanswered).has(notice)
+    }
+
+    invariant every done in calibrated[..at] {
+      done.lab == @lab or @unanswered.has(Notice { suspect, to: done.lab })
+    }
+
     notice = Notice { suspect, to: instrument.lab }
     if instrument.lab != @lab and @unanswered.add(notice) { messages.push(:notice(notice)) }
   }
