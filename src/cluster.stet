@@ -3,14 +3,27 @@
 // The caller picks the steps, and may deliver any message that has ever been sent. That covers
 // every fault: a lost message is never delivered, a delayed one is delivered late, a repeated one
 // is delivered again, and a lab that has crashed takes no steps until it restarts.
-import ./node { Message, Node }
-import ./records { Calibration, Instrument }
+import ./node { Message, Node, Notice, is_receive_step, is_recheck_step }
+import ./records { Calibration, Instrument, Lab }
+
+part guarantees, invariants
 
 pub type Cluster {
+  pub readonly standard: Instrument,
   pub readonly nodes: List<Node>,
-  pub readonly sent: Set<Message> = Set(),       // all that a node has asked to send
-  pub readonly rechecks: List<Instrument> = [],  // in the order that they finished
+  pub readonly sent: Set<Message> = Set(),                  // all that a node has asked to send
+  pub readonly rechecks: List<Instrument> = [],             // in the order that they finished
+  pub readonly calibrations: ProofOnly<List<Calibration>>,  // everyone's, which no code can read
+  ranks: ProofOnly<Ranks>,
 }
+  // Each lab has its own records, and no others.
+  claim hold_their_shares(@nodes, @calibrations)
+  // The working labs form a tree, with the origin at its root and an unanswered notice on each
+  // edge.
+  claim are_consistent(@nodes)
+  claim messages_agree(@nodes, @sent)
+  claim parents_come_first(@nodes, @sent, @ranks)
+  claim has_one_origin(@nodes, @standard.lab)
 
 // Starts a recall at the lab that owns `standard`.
 pub fn Cluster.new(lab_count: Size, calibrations: [Calibration], standard: Instrument) -> Cluster {
@@ -21,22 +34,35 @@ pub fn Cluster.new(lab_count: Size, calibrations: [Calibration], standard: Instr
     if lab == standard.lab { Node.originate(standard, shares[lab]) } else { Node(lab, shares[lab]) }
   })
 
-  Cluster { nodes }
+  Cluster {
+    standard,
+    nodes,
+    calibrations: proof_only(calibrations),
+    ranks: proof_only(Ranks { of: nodes.map(_ => 0), next: 1 }),
+  }
 }
 
 // Returns the messages that the receiver sends in turn.
 pub fn Cluster.deliver(edit self, message: Message) -> List<Message> {
   require @sent.has(message)
 
-  messages = @nodes[message.receiver()].receive(message)
+  proof is_never_announced_early(self)
+  lab = message.receiver()
+  @ranks = proof_only(if @nodes[lab].role is :idle { @ranks.with_latest(lab) } else { @ranks })
+  messages = @nodes[lab].receive(message)
+  proof receiving_is_honest(old @nodes[lab], message, @nodes[lab], @sent, messages, @nodes.size)
   @sent.extend(messages)
+  proof messages_still_agree(old @nodes, old @sent, @nodes[lab], messages, @sent)
   messages
 }
 
 // Returns the messages that the instrument's lab sends in turn.
 pub fn Cluster.finish_recheck(edit self, instrument: Instrument) -> List<Message> {
-  messages = @nodes[instrument.lab].finish_recheck(instrument)
+  lab = instrument.lab
+  messages = @nodes[lab].finish_recheck(instrument)
+  proof rechecking_is_honest(old @nodes[lab], instrument, @nodes[lab], @sent, messages, @nodes.size)
   @rechecks.push(instrument)
   @sent.extend(messages)
+  proof messages_still_agree(old @nodes, old @sent, @nodes[lab], messages, @sent)
   messages
 }

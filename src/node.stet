@@ -50,10 +50,6 @@ pub fn Node.originate(standard: Instrument, take records: Records) -> Node {
   Node { lab: standard.lab, records, role: :origin, waiting: Set.of([standard]) }
 }
 
-pub fn Node.has_recalled(self, instrument: Instrument) -> Bool {
-  @waiting.has(instrument) or @rechecked.has(instrument)
-}
-
 pub fn Node.has_work(self) -> Bool { not @waiting.is_empty() or not @unanswered.is_empty() }
 
 pub fn Node.next_recheck(self) -> Instrument? {
@@ -66,12 +62,7 @@ pub fn Node.next_recheck(self) -> Instrument? {
 pub fn Node.receive(edit self, message: Message) -> List<Message> {
   require message.receiver() == @lab
 
-  claim if (old self).is_consistent() {
-    match message {
-      :notice(notice) => is_notice_step(old self, notice, self, result)
-      :ack(notice) => is_ack_step(old self, notice, self, result)
-    }
-  }
+  claim if (old self).is_consistent() { is_receive_step(old self, message, self, result) }
 
   match message {
     :notice(notice) => @receive_notice(notice)

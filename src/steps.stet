@@ -7,7 +7,18 @@ pub spec fn Node.is_consistent(self) -> Bool {
   (@role is :idle) == (@waiting.is_empty() and @unanswered.is_empty())
     and (every instrument in @waiting { instrument.lab == @lab and not @rechecked.has(instrument) })
     and (every notice in @unanswered { notice.suspect.lab == @lab })
-    and (if @role is :working_for(notice) { notice.to == @lab })
+    and (if @role is :working_for(notice) { notice.to == @lab and @has_acted_on(notice) })
+}
+
+pub spec fn Node.has_recalled(self, instrument: Instrument) -> Bool {
+  @waiting.has(instrument) or @rechecked.has(instrument)
+}
+
+// The lab has recalled all that this notice is about, so a repeat would bring it no work.
+pub spec fn Node.has_acted_on(self, notice: Notice) -> Bool {
+  every instrument: Instrument {
+    if @is_affected(instrument, notice.suspect) { @has_recalled(instrument) }
+  }
 }
 
 // Whether this is one of the lab's own instruments, and was calibrated from `suspect`.
@@ -22,7 +33,14 @@ pub spec fn Node.is_customer(self, other: Lab, suspect: Instrument) -> Bool {
   }
 }
 
-pub spec fn is_notice_step(before: Node, notice: Notice, after: Node, sends: [Message]) -> Bool {
+pub spec fn is_receive_step(before: Node, message: Message, after: Node, sends: [Message]) -> Bool {
+  match message {
+    :notice(notice) => notice.to == before.lab and is_notice_step(before, notice, after, sends)
+    :ack(notice) => is_ack_step(before, notice, after, sends)
+  }
+}
+
+spec fn is_notice_step(before: Node, notice: Notice, after: Node, sends: [Message]) -> Bool {
   identical(after, Node { ..before, role: after.role, waiting: after.waiting })
     and after.is_consistent()
     and recalls_from(before, notice.suspect, after)
@@ -34,7 +52,7 @@ pub spec fn is_notice_step(before: Node, notice: Notice, after: Node, sends: [Me
     })
 }
 
-pub spec fn is_ack_step(before: Node, notice: Notice, after: Node, sends: [Message]) -> Bool {
+spec fn is_ack_step(before: Node, notice: Notice, after: Node, sends: [Message]) -> Bool {
   identical(after, Node {
     ..before,
     role: after.role,
