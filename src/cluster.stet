@@ -6,7 +6,7 @@
 import ./node { Message, Node, Notice, is_receive_step, is_recheck_step }
 import ./records { Calibration, Instrument, Lab }
 
-part guarantees, invariants
+part guarantees, invariants, reach
 
 pub type Cluster {
   pub readonly standard: Instrument,
@@ -24,6 +24,11 @@ pub type Cluster {
   claim messages_agree(@nodes, @sent)
   claim parents_come_first(@nodes, @sent, @ranks)
   claim has_one_origin(@nodes, @standard.lab)
+  // The recall spreads from the standard along every calibration, and along nothing else.
+  claim @nodes[@standard.lab].has_recalled(@standard)
+  claim every lab in 0..@nodes.size { has_passed_on(@nodes[lab], @sent) }
+  claim suspects_only_traced(@nodes, @sent, @calibrations, @standard)
+  claim lists_each_recheck(@rechecks, @nodes)
 
 // Starts a recall at the lab that owns `standard`.
 pub fn Cluster.new(lab_count: Size, calibrations: [Calibration], standard: Instrument) -> Cluster {
@@ -47,6 +52,7 @@ pub fn Cluster.deliver(edit self, message: Message) -> List<Message> {
   require @sent.has(message)
 
   proof is_never_announced_early(self)
+  proof suspicion_spreads(@calibrations, @standard, message.subject().suspect)
   lab = message.receiver()
   @ranks = proof_only(if @nodes[lab].role is :idle { @ranks.with_latest(lab) } else { @ranks })
   messages = @nodes[lab].receive(message)
@@ -58,6 +64,7 @@ pub fn Cluster.deliver(edit self, message: Message) -> List<Message> {
 
 // Returns the messages that the instrument's lab sends in turn.
 pub fn Cluster.finish_recheck(edit self, instrument: Instrument) -> List<Message> {
+  proof suspicion_spreads(@calibrations, @standard, instrument)
   lab = instrument.lab
   messages = @nodes[lab].finish_recheck(instrument)
   proof rechecking_is_honest(old @nodes[lab], instrument, @nodes[lab], @sent, messages, @nodes.size)

@@ -2,6 +2,12 @@
 // it and the messages that it sends. The proofs about a whole recall rest on these alone.
 part of node
 
+pub spec fn Message.subject(self) -> Notice {
+  match self {
+    :notice(notice) | :ack(notice) => notice
+  }
+}
+
 // What holds of a node between calls.
 pub spec fn Node.is_consistent(self) -> Bool {
   (@role is :idle) == (@waiting.is_empty() and @unanswered.is_empty())
