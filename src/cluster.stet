@@ -29,10 +29,17 @@ pub type Cluster {
   claim every lab in 0..@nodes.size { has_passed_on(@nodes[lab], @sent) }
   claim suspects_only_traced(@nodes, @sent, @calibrations, @standard)
   claim lists_each_recheck(@rechecks, @nodes)
+  // It stays the same recall.
+  claim every method {
+    @standard == old @standard and @calibrations == old @calibrations
+  }
 
 // Starts a recall at the lab that owns `standard`.
 pub fn Cluster.new(lab_count: Size, calibrations: [Calibration], standard: Instrument) -> Cluster {
   require standard.lab < lab_count
+
+  claim result.standard == standard and result.calibrations == calibrations
+  claim result.rechecks.is_empty()
 
   shares = records.share_out(calibrations, lab_count)
   nodes = List.filled_by(lab_count, lab => {
@@ -51,6 +58,14 @@ pub fn Cluster.new(lab_count: Size, calibrations: [Calibration], standard: Instr
 pub fn Cluster.deliver(edit self, message: Message) -> List<Message> {
   require @sent.has(message)
 
+  // A notice that wasn't being held is acknowledged, unless it brings a recheck to do first.
+  claim if message is :notice(notice) and (old @nodes)[notice.to].role != :working_for(notice) {
+    result == [:ack(notice)] or not @nodes[notice.to].waiting.is_empty()
+  }
+
+  claim if message is :ack(notice) { not @nodes[notice.suspect.lab].unanswered.has(notice) }
+  claim @rechecks == old @rechecks
+
   proof is_never_announced_early(self)
   proof suspicion_spreads(@calibrations, @standard, message.subject().suspect)
   lab = message.receiver()
@@ -64,6 +79,8 @@ pub fn Cluster.deliver(edit self, message: Message) -> List<Message> {
 
 // Returns the messages that the instrument's lab sends in turn.
 pub fn Cluster.finish_recheck(edit self, instrument: Instrument) -> List<Message> {
+  claim @rechecks == old @rechecks + [instrument]
+
   proof suspicion_spreads(@calibrations, @standard, instrument)
   lab = instrument.lab
   messages = @nodes[lab].finish_recheck(instrument)

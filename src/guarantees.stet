@@ -70,3 +70,21 @@ pub proof fn reaches_exactly_what_traces_back(cluster: Cluster, instrument: Inst
     }
   }
 }
+
+// A lab has a recheck to do, or has a notice to retry that its receiver isn't holding.
+pub spec fn Cluster.can_progress_at(self, lab: Int) -> Bool {
+  0 <= lab < @nodes.size
+    and (not @nodes[lab].waiting.is_empty() or any notice in @nodes[lab].unanswered {
+      @sent.has(:notice(notice))
+        and notice.to < @nodes.size
+        and @nodes[notice.to].role != :working_for(notice)
+    })
+}
+
+// The labs never all wait for each other. The claims on `deliver` say what such a retry achieves.
+// - That timers and restarts go on to take these steps is only tested.
+pub proof fn is_never_stuck(cluster: Cluster) {
+  claim cluster.is_announced() or any lab in 0..cluster.nodes.size { cluster.can_progress_at(lab) }
+
+  if not cluster.is_announced() { progress_below(cluster, cluster.standard.lab) }
+}

@@ -172,3 +172,17 @@ proof fn origin_waits_for(cluster: Cluster, lab: Int) {
     origin_waits_for(cluster, notice.suspect.lab)
   }
 }
+
+// A working lab that can't progress has a working child, and the tree has to end somewhere.
+proof fn progress_below(cluster: Cluster, lab: Int) {
+  require 0 <= lab < cluster.nodes.size, cluster.nodes[lab].role is not :idle
+  claim any other in 0..cluster.nodes.size { cluster.can_progress_at(other) }
+  decreases cluster.ranks.next - cluster.ranks.of[lab]
+
+  if not cluster.can_progress_at(lab) {
+    notice = cluster.nodes[lab].unanswered.key_at(0)
+    prove cluster.nodes[lab].unanswered.has(notice)
+    prove cluster.sent.has(:notice(notice))
+    progress_below(cluster, notice.to)
+  }
+}
