@@ -113,15 +113,6 @@ proof fn receiving_is_honest(
   require before.is_consistent(), sent.has(message), is_receive_step(before, message, after, sends)
   require if before.role is :working_for(notice) { sent.has(:notice(notice)) }
   claim is_honest_step(before, after, sent, sends, lab_count)
-
-  prove every notice: Notice {
-    if before.has_acted_on(notice) { after.has_acted_on(notice) }
-  }
-
-  if message is :notice(notice) {
-    prove after.has_acted_on(notice)
-    prove if before.has_acted_on(notice) and before.role is :idle { after.waiting.is_empty() }
-  }
 }
 
 proof fn rechecking_is_honest(
@@ -139,10 +130,6 @@ proof fn rechecking_is_honest(
 
   require if before.role is :working_for(notice) { sent.has(:notice(notice)) }
   claim is_honest_step(before, after, sent, sends, lab_count)
-
-  prove every notice: Notice {
-    if before.has_acted_on(notice) { after.has_acted_on(notice) }
-  }
 }
 
 proof fn messages_still_agree(
@@ -168,6 +155,7 @@ proof fn origin_waits_for(cluster: Cluster, lab: Int) {
   decreases cluster.ranks.of[lab]
 
   if cluster.nodes[lab].role is :working_for(notice) {
+    // The lab hasn't acknowledged this notice, so its parent is still waiting.
     prove cluster.nodes[notice.suspect.lab].unanswered.has(notice)
     origin_waits_for(cluster, notice.suspect.lab)
   }
@@ -181,8 +169,6 @@ proof fn progress_below(cluster: Cluster, lab: Int) {
 
   if not cluster.can_progress_at(lab) {
     notice = cluster.nodes[lab].unanswered.key_at(0)
-    prove cluster.nodes[lab].unanswered.has(notice)
-    prove cluster.sent.has(:notice(notice))
     progress_below(cluster, notice.to)
   }
 }

@@ -82,12 +82,10 @@ proof fn link_is_rechecked(cluster: Cluster, link: Calibration) {
 
   is_never_announced_early(cluster)
   (supplier, customer) = (cluster.nodes[link.reference.lab], cluster.nodes[link.instrument.lab])
-  prove cluster.rechecks.count_of(link.reference) > 0
   prove supplier.rechecked.has(link.reference)
   prove supplier.records.show(link.reference, link.instrument)
   prove customer.is_affected(link.instrument, link.reference)
   prove customer.has_recalled(link.instrument)
-  prove cluster.rechecks.count_of(link.instrument) > 0
 }
 
 proof fn chain_is_rechecked(cluster: Cluster, instrument: Instrument, links: Int) {
@@ -96,10 +94,7 @@ proof fn chain_is_rechecked(cluster: Cluster, instrument: Instrument, links: Int
   claim cluster.rechecks.has(instrument)
   decreases max(links, 0)
 
-  if instrument == cluster.standard {
-    is_never_announced_early(cluster)
-    prove cluster.rechecks.count_of(instrument) > 0
-  } else {
+  if instrument != cluster.standard {
     prove every last in cluster.calibrations {
       if traces_within(cluster.calibrations, cluster.standard, last.reference, links - 1) {
         cluster.rechecks.has(last.instrument)
