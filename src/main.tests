@@ -62,6 +62,26 @@ test "the example's recalls list just what traces back" (seed: u64) with scenari
   })
 }
 
+test "an interrupted recheck is shown, and is listed once when it's finished" with scenarios {
+  with_tool(() => {
+    lines = run_command(
+      "run - a/x --trace --seed 6 --crash 25 --repeat 30",
+      input: "a/x -> b/y",
+    ).stdout.lines()
+    expect lines[0] == "   0.473s  a crashed before saving"
+    expect lines[1] == "   0.473s  interrupted the recheck of a/x"
+    expect lines.count(line => line.ends_with("s  a/x")) == 1
+    expect lines.has("Crashes: 7, of which 1 interrupted a recheck")
+  })
+}
+
+test "invent prints as many calibrations as were asked for" with scenarios {
+  with_tool(() => {
+    expect run_command("invent --labs 1 --instruments 1 --calibrations 2")
+      == CommandResult { stdout: "lab1/gauge1 -> lab1/gauge1\n".repeat(2) }
+  })
+}
+
 test "bad input is refused" with scenarios {
   with_tool(() => {
     expect run_command("run missing a/x") == refusal("\"missing\": no such file or folder")
