@@ -15,3 +15,14 @@
 4. No instrument is rechecked twice, however paths merge or loop and whatever is repeated.
 5. Once failures stop, completion comes.
 6. A lab acts only on its own records and the messages that reach it.
+
+## Other rules
+- A run has one recall, of one standard. A standard that the records don't mention is refused.
+- A calibration is on file at both labs that took part, and their copies agree.
+- A lab rechecks one instrument at a time, and passes the recall on from it once that's saved.
+- The announcement is part of the origin's saved state, so a crash neither loses nor repeats it.
+- A run goes on after completion until the last message has arrived, and the totals include that.
+- A message that reaches a crashed lab counts as lost.
+- A message takes 5 to 50 ms besides any delay, a recheck 50 to 500 ms, and a restart 0.1 to 3 s.
+- Names are case-sensitive, and have only ASCII letters, digits, `-`, `_` and `.`.
+- Bad options or records exit with 2, and output that can't be written with 1.

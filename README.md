@@ -3,3 +3,66 @@
 Rules for laboratory nodes that spread a calibration recall over an unreliable simulated network,
 and announce completion only after all downstream work has ended. SPEC.md has the brief, and
 NOTES.md the rules that must always hold.
+
+## Running it
+`stet build` writes the program to tmp/main.
+
+    $ tmp/main run examples/mass.txt national/kilogram
+    Rechecked 7 of 9 on record:
+       0.284s  national/kilogram
+       0.884s  south/weights
+       0.910s  north/weights
+       1.084s  south/comparator
+       1.509s  pharmacy/balance
+       1.687s  national/check-weight
+       1.845s  pharmacy/pipette
+    Messages: 14 sent, 4 retried, 3 lost, 0 repeated
+    Crashes: 0, of which 0 interrupted a recheck
+    national announced completion at 2.716s
+
+Each line of the records is `LAB/REFERENCE -> LAB/INSTRUMENT`. Time is simulated, a seed always
+gives the same run, and failures stop after 60 s unless you set `--calm-after`. To see the options,
+watch a rougher run event by event, or make up larger records:
+
+    tmp/main run --help
+    tmp/main run examples/mass.txt national/kilogram --loss 50 --crash 20 --seed 7 --trace
+    tmp/main invent --labs 50 --calibrations 500 | tmp/main run - lab1/gauge1
+
+## A node's rules
+These are in src/node.stet. There are two messages: a *notice* that an instrument is suspect, and
+its *acknowledgement*. A node saves its parent, its waiting and finished rechecks and its unanswered
+notices, and always saves before it sends.
+
+1. On a notice, queue each of your instruments that was calibrated from the suspect one, unless
+   it's already recalled. If that sets you working, the sender is your parent, and you hold that
+   notice. Acknowledge any other at once.
+2. After a recheck, queue your own instruments that were calibrated from that one, and notify the
+   other labs that relied on it.
+3. Retry an unanswered notice after 1 s, doubling the wait up to 16 s, and never give up.
+4. When no recheck or unanswered notice is left, acknowledge your parent. The originating lab
+   announces completion instead.
+5. After a restart, resend the unanswered notices and carry on with the queue.
+
+## What's proved
+src/guarantees.stet states these. They hold for any records and any number of labs, with the steps
+in any order, and with each message delivered late, many times or never.
+
+- Completion is never announced while a recheck is unfinished or a notice is unacknowledged.
+- Only instruments that trace back to the standard are recalled, and all of those have been
+  rechecked when completion is announced.
+- No instrument has two finished rechecks.
+- The labs never all wait for each other. Until completion, some lab has a recheck to do, or a
+  notice to retry that its receiver isn't holding.
+
+It's also proved that a node holds just the calibrations that its lab took part in.
+
+The proofs treat a crash as a pause that loses messages. So they assume that a save is all or
+nothing, comes before its messages, and survives. The simulation is built that way, and keeps the
+saved state in memory. That it delivers only messages that were sent, and finishes only rechecks
+that were waiting, is checked at run time.
+
+## What's only tested
+- That completion does come once failures stop. The tests finish small recalls from every state
+  that they can reach, and hold simulated runs with crashes and restarts to a deadline.
+- The simulated network, timers and restarts, reading and making up records, and the report.
+  test/large.sh compares recalls over as many as 100,000 calibrations with a plain search.
