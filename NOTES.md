@@ -7,6 +7,8 @@
   happened when the node has saved it, and one that was interrupted is taken up after the restart.
 - **Do dates or a recheck's outcome limit the recall?** They don't. SPEC.md says that everything
   calibrated from the standard is suspect, so records have no dates and rechecks have no verdicts.
+- **Is `a/x -> b/SN #123` a calibration with a comment?** It's refused, since reading it so could
+  merge two instruments. A comment after a calibration needs a space on each side of its `#`.
 
 ## What must always hold
 1. Completion is never announced while a recheck is unfinished or a notice is unacknowledged.

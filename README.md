@@ -20,9 +20,13 @@ NOTES.md the rules that must always hold.
     Crashes: 0, of which 0 interrupted a recheck
     national announced completion at 2.716s
 
-Each line of the records is `LAB/REFERENCE -> LAB/INSTRUMENT`. Time is simulated, a seed always
-gives the same run, and failures stop after 60 s unless you set `--calm-after`. To see the options,
-watch a rougher run event by event, or make up larger records:
+Each line of the records is `LAB/REFERENCE -> LAB/INSTRUMENT`, unless it's blank or a comment. A
+line that begins with `#`, after any spaces, is a comment. So is the rest of a line after a `#` that
+stands alone, as in `a/x -> b/y # yearly`. Any other `#` is refused, as in `b/SN#123` or
+`b/SN #123`, since it may be meant as part of a name.
+
+Time is simulated, a seed always gives the same run, and failures stop after 60 s unless you set
+`--calm-after`. To see the options, watch a rougher run event by event, or make up larger records:
 
     tmp/main run --help
     tmp/main run examples/mass.txt national/kilogram --loss 50 --crash 20 --seed 7 --trace

@@ -92,3 +92,10 @@ test "bad input is refused" with scenarios {
     expect run_command("run - a/x --loss 101") == refusal("--loss must be 0 to 100 (see --help)")
   })
 }
+
+test "two instruments whose names differ after a # aren't recalled as one" with scenarios {
+  with_tool(() => {
+    expect run_command("run - a/x", input: "a/x -> b/SN#123\na/x -> b/SN#456\n")
+      == refusal("line 1: expected LAB/NAME -> LAB/NAME")
+  })
+}

@@ -12,11 +12,11 @@ pub type Register {
   names: Map<Text, Set<Text>> = Map(),
 }
 
-// Each line is a calibration such as "national/kilogram -> acme/balance". A # starts a comment.
+// Each line is a calibration such as "national/kilogram -> acme/balance", a comment or blank.
 pub fn parse(text: Str) -> Register {
   var register = Register {}
   for index, line in text.trim_prefix("\u{feff}").lines() {
-    content = line.cut('#').0
+    content = without_comment(line)
     if content.is_blank() { continue }
     calibration = register.read_calibration(content) else fail BadLine { number: index + 1 }
     register.calibrations.push(calibration)
@@ -39,6 +39,15 @@ pub fn Register.lab_name(self, lab: Lab) -> Str { @names.key_at(lab) }
 
 pub fn Register.full_name(self, instrument: Instrument) -> Text {
   "{@lab_name(instrument.lab)}/{@names.value_at(instrument.lab).key_at(instrument.serial)}"
+}
+
+// After a calibration, only a # that stands alone begins a comment. Any other stays in the line,
+// which is then refused. Cutting "SN#123" and "SN #456" short would make one instrument of two.
+fn without_comment(line: Str) -> Str {
+  (before, some(after)) = line.cut('#') else return line
+  if before.is_blank() { return before }
+  stands_alone = before[before.size - 1].is_space() and (after.is_empty() or after[0].is_space())
+  if stands_alone { before } else { line }
 }
 
 fn Register.read_calibration(edit self, line: Str) -> Calibration? {

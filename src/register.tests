@@ -23,3 +23,25 @@ test "a line that isn't a calibration is refused" {
   )
   expect parse("a/x -> b/y\n\n{line}\n") fails BadLine { number: 3 }
 }
+
+test "a comment is a whole line, or follows a # that stands alone" {
+  comment = each("#", "#a/x -> c/z", " \t## Mass")
+  ending = each(" #", "\t#\tyearly", "  # SN#123 -> c/z")
+  register = parse("{comment}\na/x -> b/y{ending}\n")
+  expect register.calibrations == calibrations_of([(a0, b0)])
+  expect register.full_name(b0) == "b/y"
+}
+
+test "a # that may be part of a name is refused" {
+  line = each(
+    "a/x -> b/SN#123",
+    "a/x -> b/SN #123",
+    "a/x -> b/SN# 123",
+    "a/x -> b/SN#",
+    "a/x -> b/SN#123 # yearly",
+    "a/x -> b/#123",
+    "a/x -> b#2/y",
+    "a/SN#123 -> b/y",
+  )
+  expect parse("a/x -> b/y\n{line}\n") fails BadLine { number: 2 }
+}
