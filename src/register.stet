@@ -15,7 +15,9 @@ pub type Register {
 // Each line is a calibration such as "national/kilogram -> acme/balance", a comment or blank.
 pub fn parse(text: Str) -> Register {
   var register = Register {}
-  for index, line in text.trim_prefix("\u{feff}").lines() {
+  for index, line in text.lines() {
+    // An editor may show a lone CR as a line break, so a comment could hide the lines after it.
+    if line.trim().has('\r') { fail BadLine { number: index + 1 } }
     content = without_comment(line)
     if content.is_blank() { continue }
     calibration = register.read_calibration(content) else fail BadLine { number: index + 1 }

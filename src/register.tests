@@ -45,3 +45,9 @@ test "a # that may be part of a name is refused" {
   )
   expect parse("a/x -> b/y\n{line}\n") fails BadLine { number: 2 }
 }
+
+test "a comment can't hide lines that end with a lone CR" {
+  hidden = each("# Mass\ra/x -> c/z", "b/y -> c/z # yearly\ra/x -> d/w\r")
+  expect parse("a/x -> b/y\n{hidden}") fails BadLine { number: 2 }
+  expect parse("a/x -> b/y # yearly\r").calibrations == calibrations_of([(a0, b0)])
+}
