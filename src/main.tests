@@ -99,3 +99,16 @@ test "two instruments whose names differ after a # aren't recalled as one" with 
       == refusal("line 1: expected LAB/NAME -> LAB/NAME")
   })
 }
+
+test "bytes that aren't UTF-8 are refused in a name, and ignored in a comment" with scenarios {
+  with_tool(() => {
+    scenarios.write_file("latin1.txt", concat([
+      "a/x -> b/y # ",
+      [0xb5],
+      "g\na/x -> b/",
+      [0xb5],
+      "g",
+    ]))
+    expect run_command("run latin1.txt a/x") == refusal("line 2: expected LAB/NAME -> LAB/NAME")
+  })
+}

@@ -51,3 +51,69 @@ test "a comment can't hide lines that end with a lone CR" {
   expect parse("a/x -> b/y\n{hidden}") fails BadLine { number: 2 }
   expect parse("a/x -> b/y # yearly\r").calibrations == calibrations_of([(a0, b0)])
 }
+
+test "a name may have ASCII letters, digits, -, _ and ., and nothing else" {
+  allowed = "abcdefghijklmnopqrstuvwxyzABCDEFGHIJKLMNOPQRSTUVWXYZ0123456789-_."
+  for code in 0..256 {
+    char = "{Char(u8(code))}"
+    for full_name in ["b/y{char}z", "b{char}c/y"] {
+      if allowed.contains(char) {
+        expect parse("a/x -> {full_name}").full_name(b0) == full_name
+      } else {
+        expect parse("a/x -> {full_name}") fails BadLine { .. }
+      }
+    }
+  }
+}
+
+// These are easy to confuse with each other, or with the arrow.
+table Word   | spelling: Str {
+  lower_case | "sn"
+  upper_case | "SN"
+  one        | "sn1"
+  zero_one   | "sn01"
+  dotted     | "sn.1"
+  dashed     | "sn-"
+}
+
+table Gap | spelling: Str {
+  tight   | ""
+  space   | " "
+  wide    | " \t "
+}
+
+table Ending | spelling: Str {
+  lf         | "\n"
+  cr_lf      | "\r\n"
+  remark     | " # sn/sn -> sn/SN\n"
+  filler     | "\n\n#sn/sn -> SN/sn\n \t\r\n"
+}
+
+data Line { reference: (Word, Word), instrument: (Word, Word), gap: Gap, ending: Ending }
+
+fn spell(name: (Word, Word)) -> Text { "{name.0.spelling}/{name.1.spelling}" }
+
+test "records read back as they were written" (lines: List<Line>) {
+  var text = "", written = List<(Text, Text)>()
+  for line in lines {
+    (reference, instrument, gap) =
+      (spell(line.reference), spell(line.instrument), line.gap.spelling)
+    text.add("{gap}{reference}{gap}->{gap}{instrument}{gap}{line.ending.spelling}")
+    written.push((reference, instrument))
+  }
+
+  register = parse(text)
+  expect written == register.calibrations.map(each => {
+    (register.full_name(each.reference), register.full_name(each.instrument))
+  })
+
+  // One name is one instrument, wherever it appears.
+  for at, calibration in register.calibrations {
+    expect register.find(written[at].0) == calibration.reference
+    expect register.find(written[at].1) == calibration.instrument
+  }
+
+  names = lines.flat_map(line => [line.reference, line.instrument])
+  expect register.instrument_count() == Set.of(names).size
+  expect register.lab_count() == Set.of(names.map(name => name.0)).size
+}
