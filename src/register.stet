@@ -2,6 +2,8 @@
 // command sees this. A node gets just its own share.
 import ./records { Calibration, Instrument, Lab }
 
+part reading
+
 const name_bytes = ascii_set_where(c => c is 'a'..='z' | 'A'..='Z' | '0'..='9' | '-' | '_' | '.')
 
 pub data BadLine { number: Int }
@@ -14,12 +16,19 @@ pub type Register {
 
 // Each line is a calibration such as "national/kilogram -> acme/balance", a comment or blank.
 pub fn parse(text: Str) -> Register {
+  claim succeeds == every line in text.lines() { is_valid_line(line) }
+  claim if succeeds { result.is_reading_of(text.lines()) }
+
   var register = Register {}
-  for index, line in text.lines() {
+  lines = text.lines()
+  for index, line in lines {
+    invariant every done in lines[..index] { is_valid_line(done) }
+    invariant register.is_reading_of(lines[..index])
+
     // An editor may show a lone CR as a line break, so a comment could hide the lines after it.
     if line.trim().has('\r') { fail BadLine { number: index + 1 } }
+    if line.cut('#').0.is_blank() { continue }
     content = without_comment(line)
-    if content.is_blank() { continue }
     calibration = register.read_calibration(content) else fail BadLine { number: index + 1 }
     register.calibrations.push(calibration)
   }
@@ -32,6 +41,11 @@ pub fn Register.lab_count(self) -> Size { @names.size }
 pub fn Register.instrument_count(self) -> Int { @names.map((_, names) => names.size).sum() }
 
 pub fn Register.find(self, full_name: Str) -> Instrument? {
+  claim result == if is_valid_full_name(full_name) { @number_of(full_name) } else { none }
+
+  // Two names never lead to one instrument.
+  claim if result is some(instrument) { @full_name(instrument) == full_name }
+
   (lab_name, name) = try split_name(full_name)
   lab = try @names.position(lab_name)
   Instrument { lab, serial: try @names.value_at(lab).position(name) }
@@ -46,13 +60,19 @@ pub fn Register.full_name(self, instrument: Instrument) -> Text {
 // After a calibration, only a # that stands alone begins a comment. Any other stays in the line,
 // which is then refused. Cutting "SN#123" and "SN #456" short would make one instrument of two.
 fn without_comment(line: Str) -> Str {
+  claim result == content_of(line)
+
   (before, some(after)) = line.cut('#') else return line
-  if before.is_blank() { return before }
-  stands_alone = before[before.size - 1].is_space() and (after.is_empty() or after[0].is_space())
+  stands_alone =
+    before.bytes.last() is some(c) and c.is_space() and (after.is_empty() or after[0].is_space())
   if stands_alone { before } else { line }
 }
 
 fn Register.read_calibration(edit self, line: Str) -> Calibration? {
+  claim @extends(old self)
+  claim (result is not none) == is_valid_calibration(line)
+  claim if result is some(calibration) { @reads_as(line, calibration) }
+
   (before, after) = line.cut_text("->")
   reference = try @enter(before.trim())
   instrument = try @enter((try after).trim())
@@ -60,6 +80,10 @@ fn Register.read_calibration(edit self, line: Str) -> Calibration? {
 }
 
 fn Register.enter(edit self, full_name: Str) -> Instrument? {
+  claim @extends(old self)
+  claim (result is not none) == is_valid_full_name(full_name)
+  claim if result is some(instrument) { @number_of(full_name) == instrument }
+
   (lab_name, name) = try split_name(full_name)
   @names.get_or_insert(lab_name, Set()).add(name)
   @find(full_name)
@@ -71,5 +95,7 @@ fn split_name(full_name: Str) -> (Str, Str)? {
 }
 
 fn is_name(text: Str) -> Bool {
+  claim result == is_valid_name(text)
+
   not text.is_empty() and text.bytes.all(c => name_bytes.has(c))
 }

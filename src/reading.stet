@@ -1,0 +1,64 @@
+// The format of the records, and what it means to have read them correctly. The claims on `parse`
+// rest on these, so they don't call its helpers.
+part of register
+
+spec fn is_blank_or_comment(line: Str) -> Bool { line.cut('#').0.is_blank() }
+
+// The part of a line before a first # that has a space on each side, or else all of it.
+spec fn content_of(line: Str) -> Str {
+  at = line.bytes.find('#') else return line
+  stands_alone =
+    at > 0 and line[at - 1].is_space() and (at + 1 == line.size or line[at + 1].is_space())
+  if stands_alone { line.cut('#').0 } else { line }
+}
+
+spec fn is_valid_name(name: Str) -> Bool {
+  name.size > 0 and every c in name.bytes { c.is_letter() or c.is_digit() or c is '-' | '_' | '.' }
+}
+
+spec fn is_valid_full_name(full_name: Str) -> Bool {
+  full_name.cut('/') is (lab_name, some(name)) and is_valid_name(lab_name) and is_valid_name(name)
+}
+
+spec fn is_valid_calibration(content: Str) -> Bool {
+  content.cut_text("->") is (before, some(after))
+    and is_valid_full_name(before.trim())
+    and is_valid_full_name(after.trim())
+}
+
+spec fn is_valid_line(line: Str) -> Bool {
+  not line.trim().has('\r')
+    and (is_blank_or_comment(line) or is_valid_calibration(content_of(line)))
+}
+
+spec fn Register.number_of(self, full_name: Str) -> Instrument? {
+  (lab_name, some(name)) = full_name.cut('/') else return none
+  lab = try @names.position(lab_name)
+  Instrument { lab, serial: try @names.value_at(lab).position(name) }
+}
+
+// The calibration is between the two instruments that are named on either side of the arrow.
+spec fn Register.reads_as(self, content: Str, calibration: Calibration) -> Bool {
+  content.cut_text("->") is (before, some(after))
+    and @number_of(before.trim()) == calibration.reference
+    and @number_of(after.trim()) == calibration.instrument
+}
+
+// No line is left out, and no calibration is made up.
+spec fn Register.is_reading_of(self, lines: [Str]) -> Bool {
+  (every line in lines {
+    is_blank_or_comment(line) or any each in @calibrations { @reads_as(content_of(line), each) }
+  })
+    and every each in @calibrations {
+      any line in lines {
+        not is_blank_or_comment(line) and @reads_as(content_of(line), each)
+      }
+    }
+}
+
+// Names may have been added, but none has changed its number.
+spec fn Register.extends(self, earlier: Register) -> Bool {
+  @calibrations == earlier.calibrations and every full_name: Text {
+    if earlier.number_of(full_name) is some(instrument) { @number_of(full_name) == instrument }
+  }
+}
