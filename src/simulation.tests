@@ -1,5 +1,6 @@
 import ./faults { Percent }
 import ./invent
+import ./onlookers { Outages, Traffic }
 import ./records { Calibration }
 import ./register
 import ./samples { Sample, a0, a1, b0, b1, c0, c1, calibrations_among, calibrations_of, traced_to }
@@ -7,7 +8,7 @@ import ./samples { Sample, a0, a1, b0, b1, c0, c1, calibrations_among, calibrati
 const tangle =
   calibrations_of([(a0, b0), (a0, c0), (b0, c1), (c0, b1), (b1, a1), (c1, a1), (a1, b0)])
 
-// Runs a recall of a0 to its end, and judges it by its events alone, which it returns.
+// Runs a recall of a0 to its end, judges every step, and returns the events.
 fn watch(lab_count: Size, calibrations: [Calibration], faults: Faults, seed: u64) -> List<Event> {
   traced = traced_to(a0, calibrations)
 
@@ -18,7 +19,10 @@ fn watch(lab_count: Size, calibrations: [Calibration], faults: Faults, seed: u64
   var simulation = Simulation(Cluster(lab_count, calibrations, a0), faults, seed)
   var history = List<Event>(), rechecked = Set<Instrument>(), unanswered = Set<Notice>()
   var is_announced = false
+  var outages = Outages {}, traffic = Traffic {}
   while simulation.step() {
+    outages.see(simulation)
+    traffic.see(simulation, outages)
     expect is_announced or simulation.now <= deadline
     history.extend(simulation.events)
     for event in simulation.events {
@@ -40,6 +44,7 @@ fn watch(lab_count: Size, calibrations: [Calibration], faults: Faults, seed: u64
   }
 
   expect is_announced
+  expect outages.by_lab.is_empty() and traffic.in_flight.all((_, copies) => copies == 0)
   history
 }
 
@@ -86,6 +91,21 @@ test "a restart takes up whatever the crash cut short" {
   for moment in moments {
     expect any at in 1..history.size { (history[at - 1], history[at]) == moment }
   }
+}
+
+test "a message that reaches a crashed lab is lost, and changes nothing" {
+  notice = Notice { suspect: a0, to: 1 }
+  message = each(Message.notice(notice), :ack(notice))
+  cluster = Cluster(2, calibrations_of([(a0, b0)]), a0)
+  var simulation = Simulation(cluster, Faults { calm_after: 0s }, 1)
+  while not simulation.events.has(:sent(message)) { expect simulation.step() }
+
+  // The message arrives within 50 ms, and an outage lasts at least 100.
+  simulation.crash(message.receiver(), :after_saving)
+  saved = copy simulation.cluster.nodes
+  expect simulation.step()
+  expect simulation.events == [:lost(message)]
+  expect simulation.cluster.nodes == saved
 }
 
 test "copies that arrive after completion change nothing" {
