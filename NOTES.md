@@ -24,7 +24,9 @@
 - A lab rechecks one instrument at a time, and passes the recall on from it once that's saved.
 - The announcement is part of the origin's saved state, so a crash neither loses nor repeats it.
 - A run goes on after completion until the last message has arrived, and the totals include that.
-- A message that reaches a crashed lab counts as lost.
+- A crashed lab does nothing until it restarts. A message that reaches it counts as lost, and so
+  does one that it crashes on before saving.
+- A restart resends the unanswered notices at once, and their waits begin again at 1 s.
 - A message takes 5 to 50 ms besides any delay, a recheck 50 to 500 ms, and a restart 0.1 to 3 s.
 - Names are case-sensitive, and have only ASCII letters, digits, `-`, `_` and `.`.
 - Lines end with LF or CR LF. A line with a lone CR inside it is refused, even if it's a comment.

@@ -1,6 +1,6 @@
 // Each onlooker follows a simulated run a step at a time, and holds it to one part of README.md and
 // NOTES.md. Their numbers come from those pages, and not from the code's constants.
-import ./node { Message, Node }
+import ./node { Message, Node, Notice }
 import ./records { Lab }
 import ./simulation { Event, Simulation }
 
@@ -54,4 +54,39 @@ pub fn Traffic.see(edit self, run: Simulation, outages: Outages) {
 
   // A step that begins with a loss is an arrival, which only a crash can lose.
   if run.events is [:lost(message), ..] { expect outages.by_lab.has(message.receiver()) }
+}
+
+const retry_waits = [1s, 2s, 4s, 8s, 16s]
+
+// `wait_count` is how many waits have begun since the notice was first sent, or its lab restarted.
+data Retry { due: Duration, wait_count: Size }
+
+// An unanswered notice is retried after each of those waits, with the last repeating, and at no
+// other time. A restart resends it at once, and begins the waits again.
+pub data Retries { by_notice: Map<Notice, Retry> = Map() }
+
+pub fn Retries.see(edit self, run: Simulation) {
+  for event in run.events {
+    match event {
+      :sent(:notice(notice)) => @begin_wait(notice, run.now, 0)
+      :retried(notice) => {
+        retry = @by_notice.get(notice) else panic("only an unanswered notice is retried")
+        expect run.now == retry.due
+        @begin_wait(notice, run.now, retry.wait_count)
+      }
+      :received(:ack(notice)) => @by_notice.swap_remove(notice)
+      :crashed(lab, _) => @by_notice.retain((notice, _) => notice.suspect.lab != lab)
+      :restarted(lab) => for notice in run.cluster.nodes[lab].unanswered {
+        @by_notice[notice] = Retry { due: run.now, wait_count: 0 }
+      }
+      else => {}
+    }
+  }
+
+  expect @by_notice.all((_, retry) => retry.due >= run.now)
+}
+
+fn Retries.begin_wait(edit self, notice: Notice, now: Duration, earlier_waits: Size) {
+  wait = retry_waits[min(earlier_waits, retry_waits.size - 1)]
+  @by_notice[notice] = Retry { due: now + wait, wait_count: earlier_waits + 1 }
 }

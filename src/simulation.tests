@@ -1,6 +1,6 @@
 import ./faults { Percent }
 import ./invent
-import ./onlookers { Outages, Traffic }
+import ./onlookers { Outages, Retries, Traffic }
 import ./records { Calibration }
 import ./register
 import ./samples { Sample, a0, a1, b0, b1, c0, c1, calibrations_among, calibrations_of, traced_to }
@@ -19,10 +19,11 @@ fn watch(lab_count: Size, calibrations: [Calibration], faults: Faults, seed: u64
   var simulation = Simulation(Cluster(lab_count, calibrations, a0), faults, seed)
   var history = List<Event>(), rechecked = Set<Instrument>(), unanswered = Set<Notice>()
   var is_announced = false
-  var outages = Outages {}, traffic = Traffic {}
+  var outages = Outages {}, traffic = Traffic {}, retries = Retries {}
   while simulation.step() {
     outages.see(simulation)
     traffic.see(simulation, outages)
+    retries.see(simulation)
     expect is_announced or simulation.now <= deadline
     history.extend(simulation.events)
     for event in simulation.events {
@@ -60,6 +61,19 @@ test "with no faults, a notice and its acknowledgement are each sent once" (seed
     :received(:ack(notice)),
     :announced(0),
   ]
+}
+
+test "a notice is retried after 1 s, and the wait doubles up to 16 s" {
+  cluster = Cluster(2, calibrations_of([(a0, b0)]), a0)
+  var simulation = Simulation(cluster, Faults { loss: 100, crash: 0 }, 1), times = List<Duration>()
+  while simulation.step() {
+    if simulation.events.any(event => event is :sent(:notice(_)) | :retried(_)) {
+      times.push(simulation.now)
+    }
+  }
+
+  // The last is the first after the calm, and is answered.
+  expect times.map(time => time - times[0]) == [0s, 1s, 3s, 7s, 15s, 31s, 47s, 63s]
 }
 
 test "retries outlast an hour in which every message is lost" (seed: u64) {
