@@ -1,7 +1,7 @@
 // Each onlooker follows a simulated run a step at a time, and holds it to one part of README.md and
 // NOTES.md. Their numbers come from those pages, and not from the code's constants.
 import ./node { Message, Node, Notice }
-import ./records { Lab }
+import ./records { Instrument, Lab }
 import ./simulation { Event, Simulation }
 
 // The lab that has to be running for the event to happen, or none if it's not a lab's doing.
@@ -89,4 +89,51 @@ pub fn Retries.see(edit self, run: Simulation) {
 fn Retries.begin_wait(edit self, notice: Notice, now: Duration, earlier_waits: Size) {
   wait = retry_waits[min(earlier_waits, retry_waits.size - 1)]
   @by_notice[notice] = Retry { due: now + wait, wait_count: earlier_waits + 1 }
+}
+
+data Recheck { instrument: Instrument, since: Duration }
+
+// A running lab rechecks its waiting instruments one at a time and without a pause, taking 50 to
+// 500 ms for each. A crash interrupts the one that's under way.
+pub data Benches { by_lab: Map<Lab, Recheck> = Map() }
+
+pub fn Benches.see(edit self, run: Simulation, outages: Outages) {
+  var cut_short = List<Event>()
+  for event in run.events {
+    match event {
+      :rechecked(instrument) => {
+        recheck = @by_lab.swap_remove(instrument.lab) else panic("no recheck was under way")
+        expect recheck.instrument == instrument and 50ms <= run.now - recheck.since <= 500ms
+      }
+      :crashed(lab, _) => if @by_lab.swap_remove(lab) is some(recheck) {
+        cut_short.push(:interrupted(recheck.instrument))
+      }
+      else => {}
+    }
+  }
+
+  expect run.events.filter(event => event is :interrupted(_)) == cut_short
+  for node in run.cluster.nodes {
+    if outages.by_lab.has(node.lab) or @by_lab.has(node.lab) { continue }
+    instrument = node.next_recheck() else continue
+    @by_lab[node.lab] = Recheck { instrument, since: run.now }
+  }
+}
+
+// A lab's parent is the one that it was seen to take, until it has no work left.
+pub data Parents { by_lab: Map<Lab, Notice> = Map() }
+
+pub fn Parents.see(edit self, run: Simulation) {
+  for event in run.events {
+    if event is :took_parent(notice) {
+      expect not @by_lab.has(notice.to) and run.events.has(:received(:notice(notice)))
+      @by_lab[notice.to] = notice
+    }
+  }
+
+  @by_lab.retain((lab, _) => run.cluster.nodes[lab].has_work())
+  for node in run.cluster.nodes {
+    held = if node.role is :working_for(notice) { notice } else { none }
+    expect held == @by_lab.get(node.lab)
+  }
 }

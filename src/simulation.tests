@@ -1,6 +1,6 @@
 import ./faults { Percent }
 import ./invent
-import ./onlookers { Outages, Retries, Traffic }
+import ./onlookers { Benches, Outages, Parents, Retries, Traffic }
 import ./records { Calibration }
 import ./register
 import ./samples { Sample, a0, a1, b0, b1, c0, c1, calibrations_among, calibrations_of, traced_to }
@@ -20,10 +20,13 @@ fn watch(lab_count: Size, calibrations: [Calibration], faults: Faults, seed: u64
   var history = List<Event>(), rechecked = Set<Instrument>(), unanswered = Set<Notice>()
   var is_announced = false
   var outages = Outages {}, traffic = Traffic {}, retries = Retries {}
+  var benches = Benches {}, parents = Parents {}
   while simulation.step() {
     outages.see(simulation)
     traffic.see(simulation, outages)
     retries.see(simulation)
+    benches.see(simulation, outages)
+    parents.see(simulation)
     expect is_announced or simulation.now <= deadline
     history.extend(simulation.events)
     for event in simulation.events {
@@ -105,6 +108,20 @@ test "a restart takes up whatever the crash cut short" {
   for moment in moments {
     expect any at in 1..history.size { (history[at - 1], history[at]) == moment }
   }
+}
+
+test "a crash may come after none, some or all of a step's messages" {
+  cluster = Cluster(3, calibrations_of([(a0, b0), (a0, c0)]), a0)
+  var sent_counts = Set<Int>()
+  for seed in 0..200 {
+    var simulation = Simulation(cluster, Faults { crash: 30 }, u64(seed))
+    while not simulation.events.has(:rechecked(a0)) { expect simulation.step() }
+    if simulation.events.has(:crashed(0, :after_saving)) {
+      sent_counts.add(simulation.events.count(event => event is :sent(_)))
+    }
+  }
+
+  expect sent_counts == Set.of([0, 1, 2])
 }
 
 test "a message that reaches a crashed lab is lost, and changes nothing" {
