@@ -30,4 +30,5 @@
 - A message takes 5 to 50 ms besides any delay, a recheck 50 to 500 ms, and a restart 0.1 to 3 s.
 - Names are case-sensitive, and have only ASCII letters, digits, `-`, `_` and `.`.
 - Lines end with LF or CR LF. A line with a lone CR inside it is refused, even if it's a comment.
-- Bad options or records exit with 2, and output that can't be written with 1.
+- Bad options or records exit with 2, and output that can't be written with 1. A closed pipe, as
+  with `| head`, ends the program quietly with 141.

@@ -15,3 +15,13 @@ test "made-up records can be read, and keep to the plan" (
   expect everyone.lab_count() <= labs and everyone.instrument_count() <= labs * instruments
   expect everyone.find("lab1/gauge1") is not none
 }
+
+fn records_from(seed: u64) -> Text {
+  var text = ""
+  write_records(Plan { seed }, line => text.add(line))
+  text
+}
+
+test "the seed decides the records" {
+  expect records_from(7) == records_from(7) and records_from(7) != records_from(8)
+}

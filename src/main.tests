@@ -2,6 +2,7 @@
 import server/scenarios { CommandResult, run_command }
 
 const mass: Str = embed "../examples/mass.txt"
+const readme: Str = embed "../README.md"
 
 fn with_tool(scene: fn()) {
   scenarios.run(main, autostart: false, files: [("mass.txt", mass)], scene)
@@ -40,6 +41,41 @@ test "a trace shows each event, and the summary counts them" with scenarios {
   with_tool(() => {
     expect run_command("run - a/x --trace --seed 8 --crash 25 --repeat 30", input: "a/x -> b/y")
       == CommandResult { stdout: expected }
+  })
+}
+
+test "README.md shows what the example prints" with scenarios {
+  (_, some(rest)) = readme.cut_text("$ tmp/main run examples/mass.txt national/kilogram\n")
+    else panic("README.md has the example")
+  shown = rest.cut_text("\n\n").0.lines().map(line => "{line.trim_prefix("    ")}\n").join("")
+  with_tool(() => {
+    expect run_command("run mass.txt national/kilogram") == CommandResult { stdout: shown }
+  })
+}
+
+test "the summary agrees with the trace, and is the same without it" (seed: u64) with scenarios {
+  with_tool(() => {
+    command = "run mass.txt national/kilogram --loss 40 --repeat 30 --crash 20 --seed {seed}"
+    summary = run_command(command).stdout
+    events = run_command("{command} --trace").stdout.strip_suffix(summary)
+      else panic("a traced run ends with the same summary")
+
+    var expected = "Rechecked 7 of 9 on record:\n", counts = Map<Text, Int>(), announced_at = ""
+    for word in ["sent", "retried", "lost", "repeated", "crashed", "interrupted"] {
+      counts[word] = events.count(" {word} ")
+    }
+
+    for line in events.lines() {
+      if line.contains(" rechecked ") { expected.add("{line.replace("rechecked ", "")}\n") }
+      if line.words().list() is [time, "national", "announced", _] { announced_at.add(time) }
+    }
+
+    expected.add("Messages: {counts["sent"]} sent, {counts["retried"]} retried, ")
+    expected.add("{counts["lost"]} lost, {counts["repeated"]} repeated\n")
+    expected.add(
+      "Crashes: {counts["crashed"]}, of which {counts["interrupted"]} interrupted a recheck\n"
+    )
+    expect summary == "{expected}national announced completion at {announced_at}\n"
   })
 }
 
