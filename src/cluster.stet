@@ -65,6 +65,7 @@ pub fn Cluster.deliver(edit self, message: Message) -> List<Message> {
 
   claim if message is :ack(notice) { not @nodes[notice.suspect.lab].unanswered.has(notice) }
   claim @rechecks == old @rechecks
+  claim is_step_of(message.receiver(), old @nodes, @nodes, result)
 
   proof is_never_announced_early(self)
   proof suspicion_spreads(@calibrations, @standard, message.subject().suspect)
@@ -80,6 +81,7 @@ pub fn Cluster.deliver(edit self, message: Message) -> List<Message> {
 // Returns the messages that the instrument's lab sends in turn.
 pub fn Cluster.finish_recheck(edit self, instrument: Instrument) -> List<Message> {
   claim @rechecks == old @rechecks + [instrument]
+  claim is_step_of(instrument.lab, old @nodes, @nodes, result)
 
   proof suspicion_spreads(@calibrations, @standard, instrument)
   lab = instrument.lab

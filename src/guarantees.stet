@@ -71,6 +71,13 @@ pub proof fn reaches_exactly_what_traces_back(cluster: Cluster, instrument: Inst
   }
 }
 
+// A step changes no other lab's node, and sends nothing in another lab's name.
+pub spec fn is_step_of(lab: Int, before: [Node], after: [Node], sends: [Message]) -> Bool {
+  after.size == before.size
+    and (every other in 0..after.size { other == lab or identical(after[other], before[other]) })
+    and every message in sends { message.sender() == lab }
+}
+
 // A lab has a recheck to do, or has a notice to retry that its receiver isn't holding.
 pub spec fn Cluster.can_progress_at(self, lab: Int) -> Bool {
   0 <= lab < @nodes.size

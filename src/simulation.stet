@@ -5,6 +5,8 @@ import ./faults { CrashPoint, Faults, random_duration }
 import ./node { Message, Notice, first_retry_wait, next_retry_wait }
 import ./records { Instrument, Lab }
 
+part outages
+
 const shortest_recheck = 50ms
 const longest_recheck = 500ms
 const shortest_outage = 100ms
@@ -50,6 +52,8 @@ pub type Simulation {
   agenda: Heap<Scheduled> = Heap(),
   scheduled_count: Int = 0,
 }
+  claim @machines.size == @cluster.nodes.size
+  claim every scheduled in @agenda.items() { is_in_order(scheduled, @machines) }
 
 // The same arguments always give the same run.
 pub fn Simulation.new(take cluster: Cluster, faults: Faults, seed: u64) -> Simulation {
@@ -62,6 +66,15 @@ pub fn Simulation.new(take cluster: Cluster, faults: Faults, seed: u64) -> Simul
 
 // Handles the next input. Returns false when none is left, which may be well after completion.
 pub fn Simulation.step(edit self) -> Bool {
+  // A crashed lab does nothing until it restarts, and its saved state stays as it was.
+  claim every lab, machine in old @machines {
+    if machine.is_down and not @events.has(:restarted(lab)) {
+      @machines[lab].is_down
+        and identical(@cluster.nodes[lab], (old @cluster.nodes)[lab])
+        and every event in @events { not is_done_by(event, lab) }
+    }
+  }
+
   @events.clear()
   next = @agenda.pop(is_sooner) else return false
   @now = next.due
@@ -76,13 +89,17 @@ pub fn Simulation.step(edit self) -> Bool {
 }
 
 fn Simulation.run_lab(edit self, lab: Lab, input: Input) {
+  proved require lab < @machines.size, is_meant_for(input, lab), input is :start or @is_up(lab)
+  claim @has_run_only(lab, old self)
+  claim if (old @machines)[lab].is_down { @events.has(:restarted(lab)) }
+
   if input is :start and replace(edit @machines[lab].is_down, false) {
     @events.push(:restarted(lab))
   }
 
   match @faults.crash_point(@now, edit @rng) {
     none => {
-      for message in @handle(lab, input) { @send(message) }
+      @send_all(lab, @handle(lab, input))
       @keep_bench_busy(lab)
     }
     some(:before_saving) => {
@@ -92,7 +109,7 @@ fn Simulation.run_lab(edit self, lab: Lab, input: Input) {
     some(:after_saving) => {
       messages = @handle(lab, input)
       sent_count = @rng.between(0, messages.size)
-      for message in messages[..sent_count] { @send(message) }
+      @send_all(lab, messages[..sent_count])
       @crash(lab, :after_saving)
     }
   }
@@ -100,11 +117,20 @@ fn Simulation.run_lab(edit self, lab: Lab, input: Input) {
 
 // Updates the lab's saved state, and returns the new messages that it has to send.
 fn Simulation.handle(edit self, lab: Lab, input: Input) -> List<Message> {
+  proved require is_meant_for(input, lab), @is_up(lab)
+  claim @has_run_only(lab, old self) and @is_up(lab)
+  claim every message in result { message.sender() == lab }
+
   role_before = @cluster.nodes[lab].role
   had_announced = @cluster.nodes[lab].has_announced
   messages: List<Message> = match input {
     :start => {
-      for notice in @cluster.nodes[lab].unanswered.keys() { @retry(notice, first_retry_wait) }
+      for notice in @cluster.nodes[lab].unanswered.keys() {
+        invariant @has_run_only(lab, old self) and @is_up(lab)
+
+        @retry(notice, first_retry_wait)
+      }
+
       []
     }
     :arrival(message) => {
@@ -140,6 +166,8 @@ fn Simulation.crash(edit self, lab: Lab, point: CrashPoint) {
 }
 
 fn Simulation.keep_bench_busy(edit self, lab: Lab) {
+  proved require @is_up(lab)
+
   if @machines[lab].on_bench is not none { return }
   instrument = @cluster.nodes[lab].next_recheck() else return
   @machines[lab].on_bench = instrument
@@ -147,19 +175,38 @@ fn Simulation.keep_bench_busy(edit self, lab: Lab) {
   @schedule(length, lab, :recheck_done(instrument))
 }
 
+fn Simulation.send_all(edit self, lab: Lab, messages: [Message]) {
+  proved require @is_up(lab), every message in messages { message.sender() == lab }
+  claim @has_run_only(lab, old self) and @is_up(lab)
+
+  for message in messages {
+    invariant @has_run_only(lab, old self) and @is_up(lab)
+
+    @send(message)
+  }
+}
+
 fn Simulation.send(edit self, message: Message) {
+  proved require @is_up(message.sender())
+  claim @has_run_only(message.sender(), old self) and @machines == old @machines
+
   @events.push(:sent(message))
   @transmit(message)
   if message is :notice(notice) { @set_retry_timer(notice, first_retry_wait) }
 }
 
 fn Simulation.retry(edit self, notice: Notice, next_wait: Duration) {
+  proved require @is_up(notice.suspect.lab)
+  claim @has_run_only(notice.suspect.lab, old self) and @machines == old @machines
+
   @events.push(:retried(notice))
   @transmit(:notice(notice))
   @set_retry_timer(notice, next_wait)
 }
 
 fn Simulation.set_retry_timer(edit self, notice: Notice, wait: Duration) {
+  proved require @is_up(notice.suspect.lab)
+
   @schedule(wait, notice.suspect.lab, :retry_due(notice, wait))
 }
 
@@ -171,6 +218,8 @@ fn Simulation.transmit(edit self, message: Message) {
 }
 
 fn Simulation.schedule(edit self, wait: Duration, lab: Lab, input: Input) {
+  proved require is_meant_for(input, lab), input is :start | :arrival(_) or @is_up(lab)
+
   boot = @machines[lab].boot
   @agenda.push(Scheduled { due: @now + wait, order: @scheduled_count, lab, boot, input }, is_sooner)
   @scheduled_count += 1

@@ -8,6 +8,13 @@ pub spec fn Message.subject(self) -> Notice {
   }
 }
 
+pub spec fn Message.sender(self) -> Lab {
+  match self {
+    :notice(notice) => notice.suspect.lab
+    :ack(notice) => notice.to
+  }
+}
+
 // What holds of a node between calls.
 pub spec fn Node.is_consistent(self) -> Bool {
   (@role is :idle) == (@waiting.is_empty() and @unanswered.is_empty())
