@@ -6,7 +6,7 @@
 import ./node { Message, Node, Notice, is_receive_step, is_recheck_step }
 import ./records { Calibration, Instrument, Lab }
 
-part guarantees, invariants, reach
+part guarantees, invariants, progress, reach
 
 pub type Cluster {
   pub readonly standard: Instrument,
@@ -29,6 +29,7 @@ pub type Cluster {
   claim every lab in 0..@nodes.size { has_passed_on(@nodes[lab], @sent) }
   claim suspects_only_traced(@nodes, @sent, @calibrations, @standard)
   claim lists_each_recheck(@rechecks, @nodes)
+  claim every lab in 0..@nodes.size { awaits_only_customers(@nodes[lab]) }
   // It stays the same recall.
   claim every method {
     @standard == old @standard and @calibrations == old @calibrations
@@ -67,12 +68,25 @@ pub fn Cluster.deliver(edit self, message: Message) -> List<Message> {
   claim @rechecks == old @rechecks
   claim is_step_of(message.receiver(), old @nodes, @nodes, result)
 
+  // No message adds to the work left. A notice that isn't being held reduces it, or else is
+  // acknowledged, and the acknowledgement of an unanswered notice reduces it.
+  spec work_before = (old self).work_left()
+  claim @work_left() <= work_before
+  claim if message is :notice(notice) and (old @nodes)[notice.to].role != :working_for(notice) {
+    @work_left() < work_before or result == [:ack(notice)]
+  }
+
+  claim if message is :ack(notice) and (old @nodes)[notice.suspect.lab].unanswered.has(notice) {
+    @work_left() < work_before
+  }
+
   proof is_never_announced_early(self)
   proof suspicion_spreads(@calibrations, @standard, message.subject().suspect)
   lab = message.receiver()
   @ranks = proof_only(if @nodes[lab].role is :idle { @ranks.with_latest(lab) } else { @ranks })
   messages = @nodes[lab].receive(message)
   proof receiving_is_honest(old @nodes[lab], message, @nodes[lab], @sent, messages, @nodes.size)
+  proof receiving_adds_no_work(@calibrations, old @nodes, message, @nodes[lab], messages)
   @sent.extend(messages)
   proof messages_still_agree(old @nodes, old @sent, @nodes[lab], messages, @sent)
   messages
@@ -82,11 +96,20 @@ pub fn Cluster.deliver(edit self, message: Message) -> List<Message> {
 pub fn Cluster.finish_recheck(edit self, instrument: Instrument) -> List<Message> {
   claim @rechecks == old @rechecks + [instrument]
   claim is_step_of(instrument.lab, old @nodes, @nodes, result)
+  claim @work_left() < (old self).work_left()
 
   proof suspicion_spreads(@calibrations, @standard, instrument)
   lab = instrument.lab
   messages = @nodes[lab].finish_recheck(instrument)
   proof rechecking_is_honest(old @nodes[lab], instrument, @nodes[lab], @sent, messages, @nodes.size)
+  proof rechecking_does_work(
+    @calibrations,
+    @standard,
+    old @nodes,
+    instrument,
+    @nodes[lab],
+    messages,
+  )
   @rechecks.push(instrument)
   @sent.extend(messages)
   proof messages_still_agree(old @nodes, old @sent, @nodes[lab], messages, @sent)

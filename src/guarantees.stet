@@ -95,3 +95,14 @@ pub proof fn is_never_stuck(cluster: Cluster) {
 
   if not cluster.is_announced() { progress_below(cluster, cluster.standard.lab) }
 }
+
+// No step raises this, and each of the steps that `can_progress_at` offers lowers it, as `deliver`
+// and `finish_recheck` claim.
+pub spec fn Cluster.work_left(self) -> Int {
+  Int(not @nodes[@standard.lab].rechecked.has(@standard)) + total_work_left(@calibrations, @nodes)
+}
+
+// So completion comes after at most three such steps for each calibration, and one more.
+pub proof fn has_limited_work(cluster: Cluster) {
+  claim 0 <= cluster.work_left() <= 3 * cluster.calibrations.size + 1
+}
