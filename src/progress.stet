@@ -64,6 +64,7 @@ proof fn receiving_adds_no_work(
     sends == [:ack(notice)] or work_after < work_before
   }
 
+  // No calibration's count rises, so it's enough to name one whose count falls.
   next = nodes.with_item_at(lab, after)
   total_falls(calibrations, nodes, next)
   match message {
@@ -105,8 +106,4 @@ proof fn rechecking_does_work(
 
   next = nodes.with_item_at(done.lab, after)
   total_falls(calibrations, nodes, next)
-  prove done == standard or any link in calibrations { link.instrument == done }
-  prove every link in calibrations {
-    if link.instrument == done { work_left_for(link, next) < work_left_for(link, nodes) }
-  }
 }

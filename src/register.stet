@@ -22,6 +22,7 @@ pub fn parse(text: Str) -> Register {
   var register = Register {}
   lines = text.lines()
   for index, line in lines {
+    // The lines so far are valid, and have been read.
     invariant every done in lines[..index] { is_valid_line(done) }
     invariant register.is_reading_of(lines[..index])
 

@@ -179,11 +179,7 @@ fn Simulation.send_all(edit self, lab: Lab, messages: [Message]) {
   proved require @is_up(lab), every message in messages { message.sender() == lab }
   claim @has_run_only(lab, old self) and @is_up(lab)
 
-  for message in messages {
-    invariant @has_run_only(lab, old self) and @is_up(lab)
-
-    @send(message)
-  }
+  for message in messages { @send(message) }
 }
 
 fn Simulation.send(edit self, message: Message) {
