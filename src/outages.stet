@@ -38,10 +38,16 @@ spec fn is_in_order(scheduled: Scheduled, machines: [Machine]) -> Bool {
     })
 }
 
-// Since `before`, events have only been added, and no other lab has done or saved anything.
+// Since `before`, events have only been added, the lab is down if it has crashed, and no other lab
+// has done or saved anything.
 spec fn Simulation.has_run_only(self, lab: Int, before: Simulation) -> Bool {
   @cluster.nodes.size == before.cluster.nodes.size
     and (every event in before.events { @events.has(event) })
+    and (every event in @events {
+      if event is :crashed(other, _) and not before.events.has(event) {
+        other == lab and not @is_up(lab)
+      }
+    })
     and every other in 0..@cluster.nodes.size {
       if other != lab {
         identical(@cluster.nodes[other], before.cluster.nodes[other])

@@ -67,6 +67,10 @@ pub fn Simulation.new(take cluster: Cluster, faults: Faults, seed: u64) -> Simul
 // Handles the next input. Returns false when none is left, which may be well after completion.
 pub fn Simulation.step(edit self) -> Bool {
   // A crashed lab does nothing until it restarts, and its saved state stays as it was.
+  claim every event in @events {
+    if event is :crashed(lab, _) { lab < @machines.size and @machines[lab].is_down }
+  }
+
   claim every lab, machine in old @machines {
     if machine.is_down and not @events.has(:restarted(lab)) {
       @machines[lab].is_down
