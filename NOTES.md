@@ -8,7 +8,7 @@
 - **Do dates or a recheck's outcome limit the recall?** They don't. SPEC.md says that everything
   calibrated from the standard is suspect, so records have no dates and rechecks have no verdicts.
 - **Is `a/x -> b/SN #123` a calibration with a comment?** It's refused, since reading it so could
-  merge two instruments. A comment after a calibration needs a space on each side of its `#`.
+  merge two instruments. A comment after a calibration needs a `#` that stands alone.
 
 ## What must always hold
 1. Completion is never announced while a recheck is unfinished or a notice is unacknowledged.
@@ -17,6 +17,8 @@
 4. No instrument is rechecked twice, however paths merge or loop and whatever is repeated.
 5. Once failures stop, completion comes.
 6. A lab acts only on its own records and the messages that reach it.
+7. A crashed lab does nothing until it restarts.
+8. The records are read as they're written, or refused. Two names never become one instrument.
 
 ## Other rules
 - A run has one recall, of one standard. A standard that the records don't mention is refused.
@@ -24,8 +26,8 @@
 - A lab rechecks one instrument at a time, and passes the recall on from it once that's saved.
 - The announcement is part of the origin's saved state, so a crash neither loses nor repeats it.
 - A run goes on after completion until the last message has arrived, and the totals include that.
-- A crashed lab does nothing until it restarts. A message that reaches it counts as lost, and so
-  does one that it crashes on before saving.
+- A message that reaches a crashed lab counts as lost, and so does one that a lab crashes on before
+  saving.
 - A restart resends the unanswered notices at once, and their waits begin again at 1 s.
 - A message takes 5 to 50 ms besides any delay, a recheck 50 to 500 ms, and a restart 0.1 to 3 s.
 - Names are case-sensitive, and have only ASCII letters, digits, `-`, `_` and `.`.

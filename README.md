@@ -48,8 +48,8 @@ notices, and always saves before it sends.
 5. After a restart, resend the unanswered notices and carry on with the queue.
 
 ## What's proved
-src/guarantees.stet states these. They hold for any records and any number of labs, with the steps
-in any order, and with each message delivered late, many times or never.
+**The recall** (src/guarantees.stet and src/cluster.stet). These hold for any records and any number
+of labs, with the steps in any order, and with each message delivered late, many times or never.
 
 - Completion is never announced while a recheck is unfinished or a notice is unacknowledged.
 - Only instruments that trace back to the standard are recalled, and all of those have been
@@ -57,16 +57,42 @@ in any order, and with each message delivered late, many times or never.
 - No instrument has two finished rechecks.
 - The labs never all wait for each other. Until completion, some lab has a recheck to do, or a
   notice to retry that its receiver isn't holding.
+- Such steps can't go on forever. The work left is at most three units for each calibration, and one
+  more, and no message adds to it. It falls with each finished recheck, and with each of those
+  retries if the notice and any answer arrive. That labs go on taking the steps is only tested.
+- A node holds just the calibrations that its lab took part in. Its steps change no other lab's
+  node, and send nothing in another lab's name.
 
-It's also proved that a node holds just the calibrations that its lab took part in.
-
-The proofs treat a crash as a pause that loses messages. So they assume that a save is all or
+These proofs treat a crash as a pause that loses messages. So they assume that a save is all or
 nothing, comes before its messages, and survives. The simulation is built that way, and keeps the
-saved state in memory. That it delivers only messages that were sent, and finishes only rechecks
-that were waiting, is checked at run time.
+saved state in memory.
+
+**Crashes** (`Simulation.step`). From its crash until it restarts, a lab's saved state doesn't
+change, and it isn't seen to receive, send, retry, recheck or announce anything. That it does
+restart, and that a message which reaches it meanwhile is reported as lost, is only tested.
+
+**Reading the records** (src/register.stet, with the format in src/reading.stet).
+
+- A text is accepted exactly when each line is a calibration, a comment or blank.
+- No line's calibration is left out, and none is made up.
+- One name is always the same instrument, two names never are, and an instrument's name is given
+  back as it was written.
+
+This proof begins with the file's text. Reading and decoding the file, the line number in a refusal,
+and the command's passing the records and the standard on to the recall are only tested.
+
+## What's checked at run time
+The program panics if the simulation delivers a message that wasn't sent, finishes a recheck that
+wasn't waiting or ends without completion, or if a calibration names a lab that has no node.
 
 ## What's only tested
-- That completion does come once failures stop. The tests finish small recalls from every state
-  that they can reach, and hold simulated runs with crashes and restarts to a deadline.
-- The simulated network, timers and restarts, reading and making up records, and the report.
-  test/large.sh compares recalls over as many as 100,000 calibrations with a plain search.
+- That completion does come once failures stop, which takes working timers and restarts. The tests
+  finish small recalls from every state that they can reach, and hold simulated runs with crashes
+  and restarts to a deadline.
+- The retry waits, how long rechecks and outages take, that a lab rechecks one instrument at a time,
+  and that each copy of a message is received or lost. src/onlookers.tests checks these at every
+  step of those runs.
+- How often each fault strikes, how long messages take, making up records, the trace, the summary
+  and the exit codes. The example above is compared with what the program prints.
+- The built program at size: test/large.sh compares recalls over as many as 100,000 calibrations
+  with a plain search.
