@@ -136,6 +136,13 @@ test "two instruments whose names differ after a # aren't recalled as one" with 
   })
 }
 
+test "a long arrow doesn't leave instruments out of a recall" with scenarios {
+  with_tool(() => {
+    expect run_command("run - b/y", input: "a/x-->b/y\nb/y-->c/z\n")
+      == refusal("line 1: expected LAB/NAME -> LAB/NAME")
+  })
+}
+
 test "bytes that aren't UTF-8 are refused in a name, and ignored in a comment" with scenarios {
   with_tool(() => {
     scenarios.write_file("latin1.txt", concat([
