@@ -20,8 +20,13 @@ spec fn is_valid_full_name(full_name: Str) -> Bool {
   full_name.cut('/') is (lab_name, some(name)) and is_valid_name(lab_name) and is_valid_name(name)
 }
 
+// Nobody would take this for a part of the arrow.
+spec fn is_apart_from_arrow(c: u8) -> Bool { c.is_letter() or c.is_digit() or c.is_space() }
+
 spec fn is_valid_calibration(content: Str) -> Bool {
   content.cut_text("->") is (before, some(after))
+    and (before.bytes.last() is some(left) and is_apart_from_arrow(left))
+    and (after.bytes.first() is some(right) and is_apart_from_arrow(right))
     and is_valid_full_name(before.trim())
     and is_valid_full_name(after.trim())
 }

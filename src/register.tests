@@ -66,6 +66,26 @@ test "a name may have ASCII letters, digits, -, _ and ., and nothing else" {
   }
 }
 
+test "however the arrow is drawn, no part of it ends up in a name" {
+  var marks: List<Text> = [""]
+  for c in u8('!')..='~' {
+    if not c.is_letter() and not c.is_digit() { marks.push("{Char(c)}") }
+  }
+
+  (left_gap, right_gap) = (each("", " "), each("", " "))
+  for left in marks {
+    for right in marks {
+      arrow = "{left}->{right}"
+      line = "a/x{left_gap}{arrow}{right_gap}b/y"
+      if arrow == "->" {
+        expect parse(line).full_name(a0) == "a/x" and parse(line).full_name(b0) == "b/y"
+      } else {
+        expect parse(line) fails BadLine { number: 1 }
+      }
+    }
+  }
+}
+
 // These are easy to confuse with each other, or with the arrow.
 table Word   | spelling: Str {
   lower_case | "sn"
