@@ -9,6 +9,8 @@
   calibrated from the standard is suspect, so records have no dates and rechecks have no verdicts.
 - **Is `a/x -> b/SN #123` a calibration with a comment?** It's refused, since reading it so could
   merge two instruments. A comment after a calibration needs a `#` that stands alone.
+- **Is `a/x-->b/y` a long arrow, or an instrument named `x-`?** It's refused, since a wrong guess
+  would leave instruments out of the recall.
 
 ## What must always hold
 1. Completion is never announced while a recheck is unfinished or a notice is unacknowledged.

@@ -23,7 +23,8 @@ NOTES.md the rules that must always hold.
 Each line of the records is `LAB/REFERENCE -> LAB/INSTRUMENT`, unless it's blank or a comment. A
 line that begins with `#`, after any spaces, is a comment. So is the rest of a line after a `#` that
 stands alone, as in `a/x -> b/y # yearly`. Any other `#` is refused, as in `b/SN#123` or
-`b/SN #123`, since it may be meant as part of a name.
+`b/SN #123`, since it may be meant as part of a name. Only a letter, a digit or a space may touch
+the arrow, so `a/x-->b/y` is refused too. For an instrument named `x-`, write `a/x- -> b/y`.
 
 Time is simulated, a seed always gives the same run, and failures stop after 60 s unless you set
 `--calm-after`. To see the options, watch a rougher run event by event, or make up larger records:

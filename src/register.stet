@@ -74,11 +74,16 @@ fn Register.read_calibration(edit self, line: Str) -> Calibration? {
   claim (result is not none) == is_valid_calibration(line)
   claim if result is some(calibration) { @reads_as(line, calibration) }
 
-  (before, after) = line.cut_text("->")
+  (before, some(after)) = line.cut_text("->") else return none
+  if not can_touch_arrow(try before.bytes.last()) { return none }
+  if not can_touch_arrow(try after.bytes.first()) { return none }
   reference = try @enter(before.trim())
-  instrument = try @enter((try after).trim())
+  instrument = try @enter(after.trim())
   Calibration { reference, instrument }
 }
+
+// A mark there could belong to the arrow or to the name, as in "a/x-->b/y".
+fn can_touch_arrow(c: u8) -> Bool { c.is_letter() or c.is_digit() or c.is_space() }
 
 fn Register.enter(edit self, full_name: Str) -> Instrument? {
   claim @extends(old self)

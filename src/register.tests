@@ -86,6 +86,12 @@ test "however the arrow is drawn, no part of it ends up in a name" {
   }
 }
 
+test "a name may begin or end with a mark, if a space parts it from the arrow" {
+  mark = each("-", "_", ".")
+  register = parse("a/x{mark} -> {mark}b/y")
+  expect register.full_name(a0) == "a/x{mark}" and register.full_name(b0) == "{mark}b/y"
+}
+
 // These are easy to confuse with each other, or with the arrow.
 table Word   | spelling: Str {
   lower_case | "sn"
@@ -118,7 +124,8 @@ test "records read back as they were written" (lines: List<Line>) {
   for line in lines {
     (reference, instrument, gap) =
       (spell(line.reference), spell(line.instrument), line.gap.spelling)
-    text.add("{gap}{reference}{gap}->{gap}{instrument}{gap}{line.ending.spelling}")
+    before_arrow = if gap.is_empty() and reference.ends_with("-") { " " } else { gap }
+    text.add("{gap}{reference}{before_arrow}->{gap}{instrument}{gap}{line.ending.spelling}")
     written.push((reference, instrument))
   }
 
