@@ -19,8 +19,9 @@ trace_back() {
     }' records
 }
 
+# Takes the standard, and then any options. No recall here needs more than a few seconds of CPU.
 check_recall() {
-  "$PROGRAM" run records "$1" > report
+  (ulimit -t 30; exec "$PROGRAM" run records "$@") > report
   tail -n 1 report | grep "^${1%/*} announced completion"
   trace_back "$1" | sort > expected
   awk 'NF == 2 { print $2 }' report | sort | cmp - expected
@@ -38,3 +39,7 @@ check_recall lab17/x
 echo "One standard with many customers"
 awk 'BEGIN { for (n = 0; n < 20000; n++) print "hub/x -> lab" n "/x" }' > records
 check_recall hub/x
+
+echo "One customer with many instruments, whose notice is retried until they're all rechecked"
+awk 'BEGIN { for (n = 0; n < 500000; n++) print "maker/x -> fleet/meter" n }' > records
+check_recall maker/x
