@@ -4,7 +4,7 @@
 // every fault: a lost message is never delivered, a delayed one is delivered late, a repeated one
 // is delivered again, and a lab that has crashed takes no steps until it restarts.
 import ./node { Message, Node, Notice, is_receive_step, is_recheck_step }
-import ./records { Calibration, Instrument, Lab }
+import ./records { Calibration, Instrument, Lab, Records }
 
 part guarantees, invariants, progress, reach
 
@@ -79,6 +79,9 @@ pub fn Cluster.deliver(edit self, message: Message) -> List<Message> {
   claim if message is :ack(notice) and (old @nodes)[notice.suspect.lab].unanswered.has(notice) {
     @work_left() < work_before
   }
+
+  // However often a notice is repeated, and however late, only its first copy is looked up.
+  claim if not (old self).is_first_copy_of_notice(message) { Records.calibrated_from never called }
 
   proof is_never_announced_early(self)
   proof suspicion_spreads(@calibrations, @standard, message.subject().suspect)

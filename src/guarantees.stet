@@ -78,6 +78,14 @@ pub spec fn is_step_of(lab: Int, before: [Node], after: [Node], sends: [Message]
     and every message in sends { message.sender() == lab }
 }
 
+// A lab that has had a notice before is either holding it or has acknowledged it.
+pub spec fn Cluster.is_first_copy_of_notice(self, message: Message) -> Bool {
+  message is :notice(notice)
+    and notice.to < @nodes.size
+    and @nodes[notice.to].role != :working_for(notice)
+    and not @sent.has(:ack(notice))
+}
+
 // A lab has a recheck to do, or has a notice to retry that its receiver isn't holding.
 pub spec fn Cluster.can_progress_at(self, lab: Int) -> Bool {
   0 <= lab < @nodes.size

@@ -43,3 +43,6 @@ check_recall hub/x
 echo "One customer with many instruments, whose notice is retried until they're all rechecked"
 awk 'BEGIN { for (n = 0; n < 500000; n++) print "maker/x -> fleet/meter" n }' > records
 check_recall maker/x
+
+echo "The same, with thousands of copies that arrive after the notice is acknowledged"
+check_recall maker/x --delay 200h --calm-after 200h --crash 0
