@@ -35,8 +35,8 @@ Time is simulated, a seed always gives the same run, and failures stop after 60 
 
 ## A node's rules
 These are in src/node.stet. There are two messages: a *notice* that an instrument is suspect, and
-its *acknowledgement*. A node saves its parent, its waiting and finished rechecks and its unanswered
-notices, and always saves before it sends.
+its *acknowledgement*. A node saves its parent, its waiting and finished rechecks, the notices that it
+has had and those of its own that are unanswered. It always saves before it sends.
 
 1. On a notice, queue each of your instruments that was calibrated from the suspect one, unless
    it's already recalled. If that sets you working, the sender is your parent, and you hold that
@@ -61,6 +61,7 @@ of labs, with the steps in any order, and with each message delivered late, many
 - Such steps can't go on forever. The work left is at most three units for each calibration, and one
   more, and no message adds to it. It falls with each finished recheck, and with each of those
   retries if the notice and any answer arrive. That labs go on taking the steps is only tested.
+- A lab looks a notice up in its records only once, however many copies arrive.
 - A node holds just the calibrations that its lab took part in. Its steps change no other lab's
   node, and send nothing in another lab's name.
 
@@ -95,5 +96,5 @@ wasn't waiting or ends without completion, or if a calibration names a lab that 
   step of those runs.
 - How often each fault strikes, how long messages take, making up records, the trace, the summary
   and the exit codes. The example above is compared with what the program prints.
-- The built program at size: test/large.sh compares recalls over as many as 100,000 calibrations
-  with a plain search.
+- The built program at size: test/large.sh compares recalls over as many as 500,000 calibrations
+  with a plain search, and limits their time.

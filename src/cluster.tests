@@ -26,6 +26,7 @@ fn Cluster.fingerprint(self) -> List<Text> {
   facts += @rechecks.map(instrument => "rechecked {instrument}")
   for node in @nodes {
     facts.push("{node.lab} {node.role} {node.has_announced}")
+    facts += node.heard.map(notice => "heard {notice}")
     facts += node.waiting.map(instrument => "waiting {instrument}")
     facts += node.unanswered.map(notice => "unanswered {notice}")
   }

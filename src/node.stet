@@ -36,6 +36,7 @@ pub type Node {
   pub readonly lab: Lab,
   pub readonly records: Records,
   pub readonly role: Role = :idle,
+  pub readonly heard: Set<Notice> = Set(),        // received, and looked up in the records
   pub readonly waiting: Set<Instrument> = Set(),  // recalled, and not yet rechecked
   pub readonly rechecked: Set<Instrument> = Set(),
   pub readonly unanswered: Set<Notice> = Set(),
@@ -84,8 +85,8 @@ pub fn Node.finish_recheck(edit self, instrument: Instrument) -> List<Message> {
 }
 
 fn Node.receive_notice(edit self, notice: Notice) -> List<Message> {
-  // A repeat finds nothing new here, so it can't set an idle lab working again.
-  @recall_own_instruments(notice.suspect)
+  // A repeat would find nothing new, and a lab with a long queue gets thousands of them.
+  if @heard.add(notice) { @recall_own_instruments(notice.suspect) }
   if @role is :idle and @has_work() { @role = :working_for(notice) }
 
   // Any other notice is acknowledged at once, even if it brought work. The parent waits for that

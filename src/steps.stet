@@ -20,6 +20,7 @@ pub spec fn Node.is_consistent(self) -> Bool {
   (@role is :idle) == (@waiting.is_empty() and @unanswered.is_empty())
     and (every instrument in @waiting { instrument.lab == @lab and not @rechecked.has(instrument) })
     and (every notice in @unanswered { notice.suspect.lab == @lab })
+    and (every notice in @heard { @has_acted_on(notice) })
     and (if @role is :working_for(notice) { notice.to == @lab and @has_acted_on(notice) })
 }
 
@@ -27,9 +28,9 @@ pub spec fn Node.has_recalled(self, instrument: Instrument) -> Bool {
   @waiting.has(instrument) or @rechecked.has(instrument)
 }
 
-// The lab has recalled all that this notice is about, so a repeat would bring it no work.
+// The lab has had this notice and recalled all that it's about, so a repeat would bring no work.
 pub spec fn Node.has_acted_on(self, notice: Notice) -> Bool {
-  every instrument: Instrument {
+  @heard.has(notice) and every instrument: Instrument {
     if @is_affected(instrument, notice.suspect) { @has_recalled(instrument) }
   }
 }
@@ -54,7 +55,10 @@ pub spec fn is_receive_step(before: Node, message: Message, after: Node, sends: 
 }
 
 spec fn is_notice_step(before: Node, notice: Notice, after: Node, sends: [Message]) -> Bool {
-  identical(after, Node { ..before, role: after.role, waiting: after.waiting })
+  identical(after, Node { ..before, role: after.role, heard: after.heard, waiting: after.waiting })
+    and (every other: Notice {
+      after.heard.has(other) == (before.heard.has(other) or other == notice)
+    })
     and after.is_consistent()
     and recalls_from(before, notice.suspect, after)
     and (after.role == before.role or (before.role is :idle and after.role == :working_for(notice)))
@@ -82,6 +86,7 @@ spec fn is_ack_step(before: Node, notice: Notice, after: Node, sends: [Message])
 pub spec fn is_recheck_step(before: Node, done: Instrument, after: Node, sends: [Message]) -> Bool {
   after.lab == before.lab
     and identical(after.records, before.records)
+    and identical(after.heard, before.heard)
     and before.waiting.has(done)
     and (every other: Instrument {
       after.rechecked.has(other) == (before.rechecked.has(other) or other == done)
