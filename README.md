@@ -65,9 +65,12 @@ of labs, with the steps in any order, and with each message delivered late, many
 - A node holds just the calibrations that its lab took part in. Its steps change no other lab's
   node, and send nothing in another lab's name.
 
-These proofs treat a crash as a pause that loses messages. So they assume that a save is all or
-nothing, comes before its messages, and survives. The simulation is built that way, and keeps the
-saved state in memory.
+These proofs are about what the labs save and send. That the printed rechecks and the printed
+announcement match what the labs saved is only tested.
+
+They treat a crash as a pause that loses messages. So they assume that a save is all or nothing,
+comes before its messages, and survives. The simulation is built that way, and keeps the saved state
+in memory.
 
 **Crashes** (`Simulation.step`). From its crash until it restarts, a lab's saved state doesn't
 change, and it isn't seen to receive, send, retry, recheck or announce anything. That it does
