@@ -8,9 +8,19 @@
 - **Do dates or a recheck's outcome limit the recall?** They don't. SPEC.md says that everything
   calibrated from the standard is suspect, so records have no dates and rechecks have no verdicts.
 - **Is `a/x -> b/SN #123` a calibration with a comment?** It's refused, since reading it so could
-  merge two instruments. A comment after a calibration needs a `#` that stands alone.
+  merge two instruments. A comment after a calibration needs a `#` that stands alone. So in
+  `b/SN # 123` the number is a comment, and `b/SN # 456` is the same instrument.
 - **Is `a/x-->b/y` a long arrow, or an instrument named `x-`?** It's refused, since a wrong guess
   would leave instruments out of the recall.
+- **Should the records have to show that they're whole?** They don't. A file that's cut short is
+  accepted if its last line still reads as a calibration, and a misspelled name is another
+  instrument. Either can leave instruments out with no warning. Catching that would take an end
+  marker or a list of instruments.
+- **Should rarer line breaks be refused, as a lone CR is?** In a comment, a form feed, a vertical
+  tab, U+0085 and U+2028 are just text. So a calibration that follows one is part of the comment.
+- **Should a lab stop retrying a notice that's being held?** It can't tell that from a lost one, so
+  it goes on. In a chain of labs the retries grow with the square of its length, and 50,000 labs
+  make 26 million. Avoiding that would take a third kind of message.
 
 ## What must always hold
 1. Completion is never announced while a recheck is unfinished or a notice is unacknowledged.
@@ -25,7 +35,8 @@
 ## Other rules
 - A run has one recall, of one standard. A standard that the records don't mention is refused.
 - A calibration is on file at both labs that took part, and their copies agree.
-- A lab rechecks one instrument at a time, and passes the recall on from it once that's saved.
+- A lab rechecks one instrument at a time, and passes the recall on from it once that's saved. Its
+  queue isn't first come, first served.
 - The announcement is part of the origin's saved state, so a crash neither loses nor repeats it.
 - A run goes on after completion until the last message has arrived, and the totals include that.
 - A message that reaches a crashed lab counts as lost, and so does one that a lab crashes on before
@@ -34,5 +45,5 @@
 - A message takes 5 to 50 ms besides any delay, a recheck 50 to 500 ms, and a restart 0.1 to 3 s.
 - Names are case-sensitive, and have only ASCII letters, digits, `-`, `_` and `.`.
 - Lines end with LF or CR LF. A line with a lone CR inside it is refused, even if it's a comment.
-- Bad options or records exit with 2, and output that can't be written with 1. A closed pipe, as
-  with `| head`, ends the program quietly with 141.
+- Bad options or records exit with 2, and output that can't be written with 1, or with 101 for
+  `--help`. A closed pipe, as with `| head`, ends the program quietly with 141.
