@@ -1,42 +1,38 @@
 # Notes
 
 ## Open questions
-- **Is the standard itself rechecked?** SPEC.md doesn't say. It is, first and once, even if a loop
-  of calibrations leads back to it.
-- **Does a recheck that a crash interrupts count towards "once"?** It doesn't. A recheck has
-  happened when the node has saved it, and one that was interrupted is taken up after the restart.
-- **Do dates or a recheck's outcome limit the recall?** They don't. SPEC.md says that everything
-  calibrated from the standard is suspect, so records have no dates and rechecks have no verdicts.
-- **Is `a/x -> b/SN #123` a calibration with a comment?** It's refused, since reading it so could
-  merge two instruments. A comment after a calibration needs a `#` that stands alone. So in
-  `b/SN # 123` the number is a comment, and `b/SN # 456` is the same instrument.
-- **Is `a/x-->b/y` a long arrow, or an instrument named `x-`?** It's refused, since a wrong guess
-  would leave instruments out of the recall.
-- **Should the records have to show that they're whole?** They don't. A file that's cut short is
-  accepted if its last line still reads as a calibration, and a misspelled name is another
-  instrument. Either can leave instruments out with no warning. Catching that would take an end
-  marker or a list of instruments.
-- **Should rarer line breaks be refused, as a lone CR is?** In a comment, a form feed, a vertical
-  tab, U+0085 and U+2028 are just text. So a calibration that follows one is part of the comment.
-- **Should a lab stop retrying a notice that's being held?** It can't tell that from a lost one, so
-  it goes on. In a chain of labs the retries grow with the square of its length, and 50,000 labs
-  make 26 million. Avoiding that would take a third kind of message.
+None.
 
 ## What must always hold
-1. Completion is never announced while a recheck is unfinished or a notice is unacknowledged.
-2. No instrument is recalled unless the records trace it back to the standard.
-3. By the time completion is announced, every instrument that traces back has been rechecked.
-4. No instrument is rechecked twice, however paths merge or loop and whatever is repeated.
+1. Completion is never announced while a recheck is unfinished, a notice is unacknowledged or an
+   earlier day is still to be passed on.
+2. No instrument is recalled unless the records trace it back to the standard, by calibrations that
+   each pass the recall on. Without `--since`, they all do. With it, an undated one does, and a
+   dated one does if its reference is suspect from that day or an earlier one.
+3. By the time completion is announced, every instrument that traces back has been rechecked, and
+   has the earliest day that any such chain gives it.
+4. No instrument is rechecked twice, however paths merge or loop, whatever is repeated and however
+   late an earlier day comes.
 5. Once failures stop, completion comes.
 6. A lab acts only on its own records and the messages that reach it.
 7. A crashed lab does nothing until it restarts.
 8. The records are read as they're written, or refused. Two names never become one instrument.
+9. A lab gets a notice about an instrument only if one of its calibrations from that instrument
+   passes the recall on.
 
 ## Other rules
 - A run has one recall, of one standard. A standard that the records don't mention is refused.
+- The standard is always rechecked, first and once, even if a loop of calibrations leads back to it.
+- A recheck has no verdict, and has happened when the node has saved it. One that a crash interrupts
+  is taken up after the restart, and counts once.
 - A calibration is on file at both labs that took part, and their copies agree.
 - A lab rechecks one instrument at a time, and passes the recall on from it once that's saved. Its
   queue isn't first come, first served.
+- An earlier day for a rechecked instrument is passed on once the lab has no recheck waiting, and
+  that takes no time. A customer is notified again only if the day is news for its calibrations, so
+  its last notice may not give the instrument's earliest day.
+- A notice that's being held is retried like a lost one, so in a chain of labs the retries grow with
+  the square of its length.
 - The announcement is part of the origin's saved state, so a crash neither loses nor repeats it.
 - A run goes on after completion until the last message has arrived, and the totals include that.
 - A message that reaches a crashed lab counts as lost, and so does one that a lab crashes on before
@@ -45,5 +41,11 @@
 - A message takes 5 to 50 ms besides any delay, a recheck 50 to 500 ms, and a restart 0.1 to 3 s.
 - Names are case-sensitive, and have only ASCII letters, digits, `-`, `_` and `.`.
 - Lines end with LF or CR LF. A line with a lone CR inside it is refused, even if it's a comment.
+  In a comment, a form feed, a vertical tab, U+0085 and U+2028 are just text.
+- In `b/SN # 123` the number is a comment, so `b/SN # 456` is the same instrument.
+- The records needn't show that they're whole. A file that's cut short is accepted if its last line
+  still reads as a calibration, and a misspelled name is another instrument.
+- `on` is in lower case, and tabs set it off as spaces do. All that follows it, up to a comment, has
+  to be the day. A line with both a bad name and a bad day is refused for its day.
 - Bad options or records exit with 2, and output that can't be written with 1, or with 101 for
   `--help`. A closed pipe, as with `| head`, ends the program quietly with 141.
