@@ -26,6 +26,9 @@ stands alone, as in `a/x -> b/y # yearly`. Any other `#` is refused, as in `b/SN
 `b/SN #123`, since it may be meant as part of a name. Only a letter, a digit or a space may touch
 the arrow, so `a/x-->b/y` is refused too. For an instrument named `x-`, write `a/x- -> b/y`.
 
+A calibration may give its day before any comment, as in `a/x -> b/y on 2026-03-14 # yearly`. That
+has to be a real day in the years 0001 to 9999, written as YYYY-MM-DD.
+
 Time is simulated, a seed always gives the same run, and failures stop after 60 s unless you set
 `--calm-after`. To see the options, watch a rougher run event by event, or make up larger records:
 

@@ -36,7 +36,7 @@ fn run(file: cli.FileOrDash, standard_name: Str, options: Run, faults: Faults) -
   }
 
   everyone = register.parse(contents.utf8_lossy()) catch line {
-    return io.report(2, "recall: line {line.number}: expected LAB/NAME -> LAB/NAME")
+    return io.report(2, "recall: line {line.number}: expected {line.problem.expected}")
   }
 
   standard = everyone.find(standard_name)

@@ -129,6 +129,34 @@ test "bad input is refused" with scenarios {
   })
 }
 
+test "a bad day in the records is refused" with scenarios {
+  with_tool(() => {
+    expect run_command(
+      "run - a/std",
+      input: "a/std -> b/x on 2000-02-29\nb/x -> c/x on 2100-02-29\n",
+    ) == refusal("line 2: expected a real date, as YYYY-MM-DD, after \"on\"")
+  })
+}
+
+test "without --since, days limit nothing" with scenarios {
+  input =
+    "a/std -> b/x on 2026-05-01\nb/x -> c/x on 2020-01-01\nc/x -> a/y\nd/t -> c/t on 2026-01-01\n"
+  expected = """
+    Rechecked 4 of 6 on record:
+       0.284s  a/std
+       2.268s  b/x
+       2.386s  c/x
+       3.159s  a/y
+    Messages: 6 sent, 2 retried, 2 lost, 1 repeated
+    Crashes: 1, of which 0 interrupted a recheck
+    a announced completion at 3.640s
+
+    """
+  with_tool(() => {
+    expect run_command("run - a/std", input) == CommandResult { stdout: expected }
+  })
+}
+
 test "two instruments whose names differ after a # aren't recalled as one" with scenarios {
   with_tool(() => {
     expect run_command("run - a/x", input: "a/x -> b/SN#123\na/x -> b/SN#456\n")

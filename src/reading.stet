@@ -1,5 +1,5 @@
 // The format of the records, and what it means to have read them correctly. The claims on `parse`
-// rest on these, so they don't call its helpers.
+// rest on these, so they don't call its helpers, apart from `days.parse`.
 part of register
 
 spec fn is_blank_or_comment(line: Str) -> Bool { line.cut('#').0.is_blank() }
@@ -23,12 +23,29 @@ spec fn is_valid_full_name(full_name: Str) -> Bool {
 // Nobody would take this for a part of the arrow.
 spec fn is_apart_from_arrow(c: u8) -> Bool { c.is_letter() or c.is_digit() or c.is_space() }
 
+spec fn first_word(text: Str) -> Str { text.cut_in(spaces).0 }
+
+// What follows the first word, or none if there's no space.
+spec fn later_words(text: Str) -> Str? { (try text.cut_in(spaces).1).trim() }
+
+// The day in "NAME on DAY".
+spec fn day_in(target: Str) -> Day? {
+  ending = try later_words(target)
+  if first_word(ending) == "on" { days.parse(try later_words(ending)) } else { none }
+}
+
+// Nothing follows the name, or else just "on" and a day.
+spec fn has_valid_ending(target: Str) -> Bool {
+  later_words(target) is none or day_in(target) is not none
+}
+
 spec fn is_valid_calibration(content: Str) -> Bool {
   content.cut_text("->") is (before, some(after))
     and (before.bytes.last() is some(left) and is_apart_from_arrow(left))
     and (after.bytes.first() is some(right) and is_apart_from_arrow(right))
     and is_valid_full_name(before.trim())
-    and is_valid_full_name(after.trim())
+    and is_valid_full_name(first_word(after.trim()))
+    and has_valid_ending(after.trim())
 }
 
 spec fn is_valid_line(line: Str) -> Bool {
@@ -42,11 +59,13 @@ spec fn Register.number_of(self, full_name: Str) -> Instrument? {
   Instrument { lab, serial: try @names.value_at(lab).position(name) }
 }
 
-// The calibration is between the two instruments that are named on either side of the arrow.
+// The calibration is between the two instruments that are named on either side of the arrow, and
+// has the day that's given, if any.
 spec fn Register.reads_as(self, content: Str, calibration: Calibration) -> Bool {
   content.cut_text("->") is (before, some(after))
     and @number_of(before.trim()) == calibration.reference
-    and @number_of(after.trim()) == calibration.instrument
+    and @number_of(first_word(after.trim())) == calibration.instrument
+    and day_in(after.trim()) == calibration.day
 }
 
 // No line is left out, and no calibration is made up.

@@ -1,12 +1,13 @@
 // Calibration records, and the share of them that each lab holds.
+import ./days { Day }
 
 // Labs are numbered from 0.
 pub type Lab = Size
 
 pub data Instrument { lab: Lab, serial: Size }
 
-// `instrument` was calibrated from `reference`.
-pub data Calibration { reference: Instrument, instrument: Instrument }
+// `instrument` was calibrated from `reference`, on `day` if the record gives one.
+pub data Calibration { reference: Instrument, instrument: Instrument, day: Day? = none }
 
 // What one lab has on file: the calibrations that it carried out, and those that it received.
 pub type Records { by_reference: Map<Instrument, List<Instrument>> }

@@ -1,12 +1,19 @@
 // Reads a file of everyone's records, and keeps the names that go with their numbers. Only the
 // command sees this. A node gets just its own share.
+import ./days { Day }
 import ./records { Calibration, Instrument, Lab }
 
 part reading
 
 const name_bytes = ascii_set_where(c => c is 'a'..='z' | 'A'..='Z' | '0'..='9' | '-' | '_' | '.')
+const spaces = ascii_set_where(c => c.is_space())
 
-pub data BadLine { number: Int }
+pub table Problem | expected: LogLine {
+  bad_calibration | "LAB/NAME -> LAB/NAME"
+  bad_day         | "a real date, as YYYY-MM-DD, after \"on\""
+}
+
+pub data BadLine { number: Int, problem: Problem }
 
 pub type Register {
   pub readonly calibrations: List<Calibration> = [],
@@ -14,7 +21,8 @@ pub type Register {
   names: Map<Text, Set<Text>> = Map(),
 }
 
-// Each line is a calibration such as "national/kilogram -> acme/balance", a comment or blank.
+// Each line is a calibration such as "national/kilogram -> acme/balance", which may go on with
+// " on 2026-03-14", or else is a comment or blank.
 pub fn parse(text: Str) -> Register {
   claim succeeds == every line in text.lines() { is_valid_line(line) }
   claim if succeeds { result.is_reading_of(text.lines()) }
@@ -27,10 +35,16 @@ pub fn parse(text: Str) -> Register {
     invariant register.is_reading_of(lines[..index])
 
     // An editor may show a lone CR as a line break, so a comment could hide the lines after it.
-    if line.trim().has('\r') { fail BadLine { number: index + 1 } }
+    if line.trim().has('\r') {
+      fail BadLine { number: index + 1, problem: :bad_calibration }
+    }
+
     if line.cut('#').0.is_blank() { continue }
     content = without_comment(line)
-    calibration = register.read_calibration(content) else fail BadLine { number: index + 1 }
+    calibration = register.read_calibration(content) catch problem {
+      fail BadLine { number: index + 1, problem }
+    }
+
     register.calibrations.push(calibration)
   }
 
@@ -69,17 +83,35 @@ fn without_comment(line: Str) -> Str {
   if stands_alone { before } else { line }
 }
 
-fn Register.read_calibration(edit self, line: Str) -> Calibration? {
+fn Register.read_calibration(edit self, line: Str) -> Calibration {
   claim @extends(old self)
-  claim (result is not none) == is_valid_calibration(line)
-  claim if result is some(calibration) { @reads_as(line, calibration) }
+  claim succeeds == is_valid_calibration(line)
+  claim if succeeds { @reads_as(line, result) }
 
-  (before, some(after)) = line.cut_text("->") else return none
-  if not can_touch_arrow(try before.bytes.last()) { return none }
-  if not can_touch_arrow(try after.bytes.first()) { return none }
-  reference = try @enter(before.trim())
-  instrument = try @enter(after.trim())
-  Calibration { reference, instrument }
+  (before, some(after)) = line.cut_text("->") else fail Problem.bad_calibration
+  (name, day) = split_off_day(after.trim())
+  is_arrow_clear = before.bytes.last() is some(left)
+    and can_touch_arrow(left)
+    and after.bytes.first() is some(right)
+    and can_touch_arrow(right)
+  if not is_arrow_clear { fail Problem.bad_calibration }
+  reference = @enter(before.trim()) else fail Problem.bad_calibration
+  instrument = @enter(name) else fail Problem.bad_calibration
+  Calibration { reference, instrument, day }
+}
+
+// Takes "NAME" or "NAME on DAY".
+fn split_off_day(target: Str) -> (Str, Day?) {
+  claim succeeds == has_valid_ending(target)
+  claim if succeeds {
+    result.0 == first_word(target) and result.1 == day_in(target)
+  }
+
+  (name, some(rest)) = target.cut_in(spaces) else return (target, none)
+  (word, date) = rest.trim().cut_in(spaces)
+  if word != "on" { fail Problem.bad_calibration }
+  day = days.parse((date else "").trim()) else fail Problem.bad_day
+  (name, day)
 }
 
 // A mark there could belong to the arrow or to the name, as in "a/x-->b/y".

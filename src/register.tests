@@ -21,7 +21,52 @@ test "a line that isn't a calibration is refused" {
     "a/x -> b/y -> c/z",
     "a/x y -> b/y",
   )
-  expect parse("a/x -> b/y\n\n{line}\n") fails BadLine { number: 3 }
+  expect parse("a/x -> b/y\n\n{line}\n") fails BadLine { number: 3, problem: :bad_calibration }
+}
+
+test "a calibration may give its day, and a pair may have several" {
+  (gap, ending) = (each(" ", "\t", " \t "), each("", " ", " # on 2020-01-01"))
+  text = "a/x -> b/y{gap}on{gap}2026-03-14{ending}\na/x -> b/y{ending}\na/x->b/y on 0001-01-01"
+  expect parse(text).calibrations == [
+    Calibration { reference: a0, instrument: b0, day: days.parse("2026-03-14") },
+    Calibration { reference: a0, instrument: b0, day: none },
+    Calibration { reference: a0, instrument: b0, day: days.first_day },
+  ]
+}
+
+test "a lab or an instrument may be named on" {
+  register = parse("on/on -> on/2026-03-14 on 2026-03-15\non/on -> b/on")
+  expect register.full_name(a1) == "on/2026-03-14" and register.full_name(b0) == "b/on"
+  expect register.calibrations.map(each => each.day) == [days.parse("2026-03-15"), none]
+}
+
+test "a missing or bad day is refused as one" {
+  day = each(
+    "",
+    " ",
+    " # 2026-03-14",
+    " 2026-02-29",
+    " 0000-12-31",
+    " 2026-3-14",
+    " 2026-03-14 yearly",
+    " 2026-03-14#yearly",
+    " 2026-03-14 on 2026-03-15",
+  )
+  name = each("b/y", "b")
+  expect parse("a/x -> b/y\na/x -> {name} on{day}") fails BadLine { number: 2, problem: :bad_day }
+}
+
+test "a day that isn't set off by on is refused" {
+  line = each(
+    "a/x -> b/y 2026-03-14",
+    "a/x -> b/y on2026-03-14",
+    "a/x -> b/yon 2026-03-14",
+    "a/x -> b/y ON 2026-03-14",
+    "a/x -> b/y z on 2026-03-14",
+    "a/x -> on 2026-03-14",
+    "a/x on 2026-03-14 -> b/y",
+  )
+  expect parse(line) fails BadLine { number: 1, problem: :bad_calibration }
 }
 
 test "a comment is a whole line, or follows a # that stands alone" {
@@ -43,12 +88,12 @@ test "a # that may be part of a name is refused" {
     "a/x -> b#2/y",
     "a/SN#123 -> b/y",
   )
-  expect parse("a/x -> b/y\n{line}\n") fails BadLine { number: 2 }
+  expect parse("a/x -> b/y\n{line}\n") fails BadLine { number: 2, problem: :bad_calibration }
 }
 
 test "a comment can't hide lines that end with a lone CR" {
   hidden = each("# Mass\ra/x -> c/z", "b/y -> c/z # yearly\ra/x -> d/w\r")
-  expect parse("a/x -> b/y\n{hidden}") fails BadLine { number: 2 }
+  expect parse("a/x -> b/y\n{hidden}") fails BadLine { number: 2, problem: :bad_calibration }
   expect parse("a/x -> b/y # yearly\r").calibrations == calibrations_of([(a0, b0)])
 }
 
@@ -80,7 +125,7 @@ test "however the arrow is drawn, no part of it ends up in a name" {
       if arrow == "->" {
         expect parse(line).full_name(a0) == "a/x" and parse(line).full_name(b0) == "b/y"
       } else {
-        expect parse(line) fails BadLine { number: 1 }
+        expect parse(line) fails BadLine { number: 1, problem: :bad_calibration }
       }
     }
   }
