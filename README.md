@@ -29,6 +29,9 @@ the arrow, so `a/x-->b/y` is refused too. For an instrument named `x-`, write `a
 A calibration may give its day before any comment, as in `a/x -> b/y on 2026-03-14 # yearly`. That
 has to be a real day in the years 0001 to 9999, written as YYYY-MM-DD.
 
+`--list` prints just the rechecked instruments in place of the summary, sorted by lab and then by
+name.
+
 Time is simulated, a seed always gives the same run, and failures stop after 60 s unless you set
 `--calm-after`. To see the options, watch a rougher run event by event, or make up larger records:
 

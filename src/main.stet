@@ -15,6 +15,7 @@ type Command =
 data Run {
   seed: u64 = 1,  // the same seed gives the same run
   trace: Bool,    // print every event
+  list: Bool,     // print the rechecked instruments in place of the summary
 }
 
 Command is cli.Cli
@@ -43,20 +44,20 @@ fn run(file: cli.FileOrDash, standard_name: Str, options: Run, faults: Faults) -
     else return io.report(2, "recall: the records don't mention {standard_name}")
 
   cluster = Cluster(everyone.lab_count(), everyone.calibrations, standard)
-  print_run(Simulation(cluster, faults, options.seed), everyone, options.trace)
+  print_run(Simulation(cluster, faults, options.seed), everyone, options)
   0
 }
 
-fn print_run(take simulation: Simulation, names: Register, is_traced: Bool) {
+fn print_run(take simulation: Simulation, names: Register, options: Run) {
   var summary = Summary()
   io.with_stdout(print => {
     while simulation.step() {
       for event in simulation.events {
         summary.add(simulation.now, event)
-        if is_traced { print(report.trace_line(names, simulation.now, event)) }
+        if options.trace { print(report.trace_line(names, simulation.now, event)) }
       }
     }
 
-    print(summary.text(names))
+    print(if options.list { summary.list(names) } else { summary.text(names) })
   })
 }

@@ -111,6 +111,24 @@ test "an interrupted recheck is shown, and is listed once when it's finished" wi
   })
 }
 
+test "--list sorts by lab and then by name, and comes after any trace" with scenarios {
+  input = """
+    north/kg -> north-east/w on 2026-05-01
+    north-east/w -> north/w2 on 2020-01-01
+    north/w2 -> north/w10
+    north/w10 -> West/w on 2019-01-01
+    other/t -> West/t on 2026-06-01
+
+    """
+  list = "West/w\nnorth/kg\nnorth/w10\nnorth/w2\nnorth-east/w\n"
+  with_tool(() => {
+    expect run_command("run - north/kg --list", input) == CommandResult { stdout: list }
+    trace = run_command("run - north/kg --trace", input).stdout.cut_text("Rechecked").0
+    expect run_command("run - north/kg --list --trace", input)
+      == CommandResult { stdout: "{trace}{list}" }
+  })
+}
+
 test "invent prints as many calibrations as were asked for" with scenarios {
   with_tool(() => {
     expect run_command("invent --labs 1 --instruments 1 --calibrations 2")

@@ -68,8 +68,12 @@ pub fn Register.find(self, full_name: Str) -> Instrument? {
 
 pub fn Register.lab_name(self, lab: Lab) -> Str { @names.key_at(lab) }
 
+pub fn Register.name(self, instrument: Instrument) -> Str {
+  @names.value_at(instrument.lab).key_at(instrument.serial)
+}
+
 pub fn Register.full_name(self, instrument: Instrument) -> Text {
-  "{@lab_name(instrument.lab)}/{@names.value_at(instrument.lab).key_at(instrument.serial)}"
+  "{@lab_name(instrument.lab)}/{@name(instrument)}"
 }
 
 // After a calibration, only a # that stands alone begins a comment. Any other stays in the line,

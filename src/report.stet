@@ -1,4 +1,4 @@
-// Puts a run into words: a line for each event, and a summary at the end.
+// Puts a run into words: a line for each event, and a summary or a list at the end.
 import ./node { Message }
 import ./records { Instrument, Lab }
 import ./register { Register }
@@ -75,5 +75,14 @@ pub fn Summary.text(self, register: Register) -> Text {
   text.add("Messages: {@sent} sent, {@retried} retried, {@lost} lost, {@repeated} repeated\n")
   text.add("Crashes: {@crashes}, of which {@interrupted} interrupted a recheck\n")
   text.add("{register.lab_name(origin)} announced completion at {seconds(announced_at)}\n")
+  text
+}
+
+// The rechecked instruments, by lab and then by name. Sorting whole names would put "north-east/w"
+// before "north/w".
+pub fn Summary.list(self, register: Register) -> Text {
+  var instruments = @rechecks.map(((_, instrument)) => instrument), text = ""
+  instruments.sort_by(instrument => (register.lab_name(instrument.lab), register.name(instrument)))
+  for instrument in instruments { text.add("{register.full_name(instrument)}\n") }
   text
 }
