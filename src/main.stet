@@ -3,6 +3,7 @@ import io
 import ./cluster { Cluster }
 import ./faults { Faults }
 import ./invent { Plan }
+import ./records { without_days }
 import ./register { Register }
 import ./report { Summary }
 import ./simulation { Simulation }
@@ -43,7 +44,7 @@ fn run(file: cli.FileOrDash, standard_name: Str, options: Run, faults: Faults) -
   standard = everyone.find(standard_name)
     else return io.report(2, "recall: the records don't mention {standard_name}")
 
-  cluster = Cluster(everyone.lab_count(), everyone.calibrations, standard)
+  cluster = Cluster(everyone.lab_count(), without_days(everyone.calibrations), standard)
   print_run(Simulation(cluster, faults, options.seed), everyone, options)
   0
 }

@@ -70,7 +70,8 @@ proof fn receiving_adds_no_work(
   match message {
     :ack(notice) => if nodes[lab].unanswered.has(notice) {
       prove every instrument: Instrument {
-        if instrument.lab == notice.to and nodes[lab].records.show(notice.suspect, instrument) {
+        if instrument.lab == notice.to
+            and nodes[lab].records.show(notice.suspect, instrument, none) {
           work_after < work_before
         }
       } by {

@@ -29,7 +29,7 @@ spec fn suspects_only_traced(
 spec fn has_passed_on(node: Node, sent: Set<Message>) -> Bool {
   every suspect: Instrument {
     every instrument: Instrument {
-      if node.rechecked.has(suspect) and node.records.show(suspect, instrument) {
+      if node.rechecked.has(suspect) and node.records.show(suspect, instrument, none) {
         if instrument.lab == node.lab {
           node.has_recalled(instrument)
         } else {
@@ -83,7 +83,7 @@ proof fn link_is_rechecked(cluster: Cluster, link: Calibration) {
   is_never_announced_early(cluster)
   (supplier, customer) = (cluster.nodes[link.reference.lab], cluster.nodes[link.instrument.lab])
   prove supplier.rechecked.has(link.reference)
-  prove supplier.records.show(link.reference, link.instrument)
+  prove supplier.records.show(link.reference, link.instrument, none)
   prove customer.is_affected(link.instrument, link.reference)
   prove customer.has_recalled(link.instrument)
 }

@@ -1,5 +1,5 @@
 // Calibration records, and the share of them that each lab holds.
-import ./days { Day }
+import ./days { Day, first_day }
 
 // Labs are numbered from 0.
 pub type Lab = Size
@@ -9,40 +9,98 @@ pub data Instrument { lab: Lab, serial: Size }
 // `instrument` was calibrated from `reference`, on `day` if the record gives one.
 pub data Calibration { reference: Instrument, instrument: Instrument, day: Day? = none }
 
-// What one lab has on file: the calibrations that it carried out, and those that it received.
-pub type Records { by_reference: Map<Instrument, List<Instrument>> }
+// `instrument` is suspect from the day `since` on.
+pub data Suspicion { since: Day, instrument: Instrument }
 
-pub spec fn Records.show(self, reference: Instrument, instrument: Instrument) -> Bool {
-  @by_reference.get(reference) is some(instruments) and instruments.has(instrument)
+// What one lab has on file: the calibrations that it carried out, and those that it received. They
+// are filed by their reference, and a dated one as the suspicion that it would pass on.
+pub type Records {
+  undated: Map<Instrument, List<Instrument>> = Map(),
+  dated: Map<Instrument, List<Suspicion>> = Map(),
+}
+  claim every reference: Instrument { is_in_order_of_days(@dated_from(reference)) }
+
+spec fn is_in_order_of_days(suspicions: [Suspicion]) -> Bool {
+  every later in 0..suspicions.size {
+    every earlier in 0..later { suspicions[earlier].since <= suspicions[later].since }
+  }
+}
+
+pub spec fn Records.show(self, reference: Instrument, instrument: Instrument, day: Day?) -> Bool {
+  match day {
+    some(since) => @dated_from(reference).has(Suspicion { since, instrument })
+    none => @calibrated_from(reference).has(instrument)
+  }
 }
 
 // These are the calibrations that `lab` took part in, and no others.
 pub spec fn Records.are_share_of(self, calibrations: [Calibration], lab: Int) -> Bool {
-  every reference: Instrument {
-    every instrument: Instrument {
-      @show(reference, instrument)
-        == (calibrations.has(Calibration { reference, instrument })
-          and (reference.lab == lab or instrument.lab == lab))
-    }
+  every each: Calibration {
+    @show(each.reference, each.instrument, each.day)
+      == (calibrations.has(each) and (each.reference.lab == lab or each.instrument.lab == lab))
   }
+}
+
+// Whether a calibration on file turns the one suspicion into the other.
+pub spec fn Records.lead(self, from: Suspicion, to: Suspicion) -> Bool {
+  (to.since == from.since and @show(from.instrument, to.instrument, none))
+    or (to.since >= from.since and @show(from.instrument, to.instrument, to.since))
+}
+
+// The same, unless it already did so when its reference was suspect from the later day `known`.
+pub spec fn Records.newly_lead(self, from: Suspicion, known: Day?, to: Suspicion) -> Bool {
+  @lead(from, to)
+    and not (known is some(since) and @lead(Suspicion { since, instrument: from.instrument }, to))
+}
+
+// Returns what a suspicion leads to, one calibration away. If its instrument was already looked up
+// for the later day `known`, it returns just what's new. So however many days come in turn, they
+// find each dated calibration only once.
+pub fn Records.look_up(self, from: Suspicion, known: Day?) -> List<Suspicion> {
+  require known is not some(day) or from.since < day
+
+  claim every to: Suspicion { result.has(to) == @newly_lead(from, known, to) }
+
+  dated = @dated_from(from.instrument)
+  start = count_before(dated, from.since)
+  end = if known is some(day) { count_before(dated, day) } else { dated.size }
+  undated = @calibrated_from(from.instrument)
+  var found = undated.map(instrument => Suspicion { since: from.since, instrument })
+  found.extend(dated[start..end])
+  found
+}
+
+fn count_before(suspicions: [Suspicion], day: Day) -> Size {
+  proved require is_in_order_of_days(suspicions)
+  claim result <= suspicions.size
+  claim every at in 0..suspicions.size { (at < result) == (suspicions[at].since < day) }
+
+  suspicions.partition_point(each => each.since < day)
 }
 
 pub fn Records.calibrated_from(self, reference: Instrument) -> [Instrument] {
-  claim every instrument: Instrument { result.has(instrument) == @show(reference, instrument) }
+  if @undated.get(reference) is some(instruments) { instruments } else { [] }
+}
 
-  if @by_reference.get(reference) is some(instruments) { instruments } else { [] }
+fn Records.dated_from(self, reference: Instrument) -> [Suspicion] {
+  if @dated.get(reference) is some(suspicions) { suspicions } else { [] }
 }
 
 fn Records.file(edit self, calibration: Calibration) {
-  claim every reference: Instrument {
-    every instrument: Instrument {
-      @show(reference, instrument)
-        == ((old self).show(reference, instrument)
-          or calibration == Calibration { reference, instrument })
-    }
+  proved require every filed in @dated_from(calibration.reference) {
+    calibration.day is not some(day) or filed.since <= day
   }
 
-  @by_reference.get_or_insert(calibration.reference, []).push(calibration.instrument)
+  claim every each: Calibration {
+    @show(each.reference, each.instrument, each.day)
+      == ((old self).show(each.reference, each.instrument, each.day) or each == calibration)
+  }
+
+  Calibration { reference, instrument, day } = calibration
+  match day {
+    some(since) => @dated.get_or_insert(reference, []).push(Suspicion { since, instrument })
+    none => @undated.get_or_insert(reference, []).push(instrument)
+  }
 }
 
 // Returns each lab's records. A calibration is filed by the labs at its two ends, and no others.
@@ -54,9 +112,10 @@ pub fn share_out(calibrations: [Calibration], lab_count: Size) -> List<Records> 
   claim result.size == lab_count
   claim every lab in 0..lab_count { result[lab].are_share_of(calibrations, lab) }
 
-  var shares = List.filled(lab_count, Records { by_reference: Map() })
-  for at, calibration in calibrations {
-    invariant every lab in 0..lab_count { shares[lab].are_share_of(calibrations[..at], lab) }
+  var shares = List.filled(lab_count, Records {})
+  by_day = calibrations.sorted_by(each => each.day else first_day)
+  for at, calibration in by_day {
+    invariant every lab in 0..lab_count { shares[lab].are_share_of(by_day[..at], lab) }
 
     (supplier, customer) = (calibration.reference.lab, calibration.instrument.lab)
     shares[supplier].file(calibration)
@@ -64,4 +123,9 @@ pub fn share_out(calibrations: [Calibration], lab_count: Size) -> List<Records> 
   }
 
   shares
+}
+
+// For a recall that days don't limit.
+pub fn without_days(calibrations: [Calibration]) -> List<Calibration> {
+  calibrations.map(each => Calibration { ..each, day: none })
 }

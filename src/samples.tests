@@ -1,4 +1,5 @@
 // Instruments and records that several test files use.
+import ./days { Day }
 import ./records { Calibration, Instrument }
 
 // The letter is the lab.
@@ -12,6 +13,11 @@ pub const c1 = Instrument { lab: 2, serial: 1 }
 // Each pair is a reference, and an instrument that was calibrated from it.
 pub fn calibrations_of(pairs: [(Instrument, Instrument)]) -> List<Calibration> {
   pairs.map(((reference, instrument)) => Calibration { reference, instrument })
+}
+
+// The same, with the day of each calibration.
+pub fn dated(rows: [(Instrument, Instrument, Day)]) -> List<Calibration> {
+  rows.map(((reference, instrument, day)) => Calibration { reference, instrument, day })
 }
 
 // For generated records. There are few, so that paths often merge and loop.

@@ -37,13 +37,13 @@ pub spec fn Node.has_acted_on(self, notice: Notice) -> Bool {
 
 // Whether this is one of the lab's own instruments, and was calibrated from `suspect`.
 pub spec fn Node.is_affected(self, instrument: Instrument, suspect: Instrument) -> Bool {
-  instrument.lab == @lab and @records.show(suspect, instrument)
+  instrument.lab == @lab and @records.show(suspect, instrument, none)
 }
 
 // Whether `other` is another lab, and relied on `suspect`.
 pub spec fn Node.is_customer(self, other: Lab, suspect: Instrument) -> Bool {
   other != @lab and any instrument: Instrument {
-    instrument.lab == other and @records.show(suspect, instrument)
+    instrument.lab == other and @records.show(suspect, instrument, none)
   }
 }
 
