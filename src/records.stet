@@ -12,6 +12,9 @@ pub data Calibration { reference: Instrument, instrument: Instrument, day: Day? 
 // `instrument` is suspect from the day `since` on.
 pub data Suspicion { since: Day, instrument: Instrument }
 
+Instrument is Ordered
+Suspicion is Ordered
+
 // What one lab has on file: the calibrations that it carried out, and those that it received. They
 // are filed by their reference, and a dated one as the suspicion that it would pass on.
 pub type Records {
