@@ -17,6 +17,8 @@ pub fn Backlog.new() -> Backlog {
 
 pub fn Backlog.has(self, suspicion: Suspicion) -> Bool { @by_day.has(suspicion) }
 
+pub fn Backlog.is_empty(self) -> Bool { @earliest() is none }
+
 pub fn Backlog.list(self) -> List<Suspicion> { @by_day.keys() }
 
 pub fn Backlog.earliest(self) -> Suspicion? {

@@ -1,15 +1,16 @@
-// Every lab's node in one recall, with the two steps that can change them.
+// Every lab's node in one recall, with the three steps that can change them.
 //
 // The caller picks the steps, and may deliver any message that has ever been sent. That covers
 // every fault: a lost message is never delivered, a delayed one is delivered late, a repeated one
 // is delivered again, and a lab that has crashed takes no steps until it restarts.
-import ./node { Message, Node, Notice, is_receive_step, is_recheck_step }
-import ./records { Calibration, Instrument, Lab, Records }
+import ./days { Day }
+import ./node { Message, Node, Notice, covers, is_passing_step, is_receive_step, lists }
+import ./records { Calibration, Instrument, Lab, Records, Suspicion }
 
 part guarantees, invariants, progress, reach
 
 pub type Cluster {
-  pub readonly standard: Instrument,
+  pub readonly standard: Suspicion,
   pub readonly nodes: List<Node>,
   pub readonly sent: Set<Message> = Set(),                  // all that a node has asked to send
   pub readonly rechecks: List<Instrument> = [],             // in the order that they finished
@@ -23,28 +24,33 @@ pub type Cluster {
   claim are_consistent(@nodes)
   claim messages_agree(@nodes, @sent)
   claim parents_come_first(@nodes, @sent, @ranks)
-  claim has_one_origin(@nodes, @standard.lab)
-  // The recall spreads from the standard along every calibration, and along nothing else.
-  claim @nodes[@standard.lab].has_recalled(@standard)
-  claim every lab in 0..@nodes.size { has_passed_on(@nodes[lab], @sent) }
+  claim has_one_origin(@nodes, @standard.instrument.lab)
+  // The recall spreads from the standard along each calibration that passes it on, and no other.
+  claim @nodes[@standard.instrument.lab].has_recalled(@standard)
+  claim every lab in 0..@nodes.size { has_notified(@nodes[lab], @sent) }
   claim suspects_only_traced(@nodes, @sent, @calibrations, @standard)
   claim lists_each_recheck(@rechecks, @nodes)
   claim every lab in 0..@nodes.size { awaits_only_customers(@nodes[lab]) }
+  claim notifies_only_customers(@nodes, @sent)
   // It stays the same recall.
   claim every method {
     @standard == old @standard and @calibrations == old @calibrations
   }
 
 // Starts a recall at the lab that owns `standard`.
-pub fn Cluster.new(lab_count: Size, calibrations: [Calibration], standard: Instrument) -> Cluster {
-  require standard.lab < lab_count
+pub fn Cluster.new(lab_count: Size, calibrations: [Calibration], standard: Suspicion) -> Cluster {
+  require standard.instrument.lab < lab_count
 
   claim result.standard == standard and result.calibrations == calibrations
   claim result.rechecks.is_empty()
 
   shares = records.share_out(calibrations, lab_count)
   nodes = List.filled_by(lab_count, lab => {
-    if lab == standard.lab { Node.originate(standard, shares[lab]) } else { Node(lab, shares[lab]) }
+    if lab == standard.instrument.lab {
+      Node.originate(standard, shares[lab])
+    } else {
+      Node(lab, shares[lab])
+    }
   })
 
   Cluster {
@@ -55,13 +61,18 @@ pub fn Cluster.new(lab_count: Size, calibrations: [Calibration], standard: Instr
   }
 }
 
+// The earliest day that has been passed on from a rechecked instrument.
+pub fn Cluster.day_of(self, instrument: Instrument) -> Day {
+  @nodes[instrument.lab].rechecked[instrument]
+}
+
 // Returns the messages that the receiver sends in turn.
 pub fn Cluster.deliver(edit self, message: Message) -> List<Message> {
   require @sent.has(message)
 
-  // A notice that wasn't being held is acknowledged, unless it brings a recheck to do first.
+  // A notice that wasn't being held is acknowledged, unless it brings work to do first.
   claim if message is :notice(notice) and (old @nodes)[notice.to].role != :working_for(notice) {
-    result == [:ack(notice)] or not @nodes[notice.to].waiting.is_empty()
+    result == [:ack(notice)] or @nodes[notice.to].has_own_work()
   }
 
   claim if message is :ack(notice) { not @nodes[notice.suspect.lab].unanswered.has(notice) }
@@ -81,15 +92,15 @@ pub fn Cluster.deliver(edit self, message: Message) -> List<Message> {
   }
 
   // However often a notice is repeated, and however late, only its first copy is looked up.
-  claim if not (old self).is_first_copy_of_notice(message) { Records.calibrated_from never called }
+  claim if not (old self).is_first_copy_of_notice(message) { Records.look_up never called }
 
   proof is_never_announced_early(self)
-  proof suspicion_spreads(@calibrations, @standard, message.subject().suspect)
+  proof suspicion_spreads(@calibrations, @standard, message.subject().suspicion())
   lab = message.receiver()
   @ranks = proof_only(if @nodes[lab].role is :idle { @ranks.with_latest(lab) } else { @ranks })
   messages = @nodes[lab].receive(message)
   proof receiving_is_honest(old @nodes[lab], message, @nodes[lab], @sent, messages, @nodes.size)
-  proof receiving_adds_no_work(@calibrations, old @nodes, message, @nodes[lab], messages)
+  proof receiving_adds_no_work(@calibrations, @standard, old @nodes, message, @nodes[lab], messages)
   @sent.extend(messages)
   proof messages_still_agree(old @nodes, old @sent, @nodes[lab], messages, @sent)
   messages
@@ -101,19 +112,29 @@ pub fn Cluster.finish_recheck(edit self, instrument: Instrument) -> List<Message
   claim is_step_of(instrument.lab, old @nodes, @nodes, result)
   claim @work_left() < (old self).work_left()
 
-  proof suspicion_spreads(@calibrations, @standard, instrument)
   lab = instrument.lab
+  spec done = Suspicion { since: @nodes[lab].waiting[instrument], instrument }
   messages = @nodes[lab].finish_recheck(instrument)
-  proof rechecking_is_honest(old @nodes[lab], instrument, @nodes[lab], @sent, messages, @nodes.size)
-  proof rechecking_does_work(
-    @calibrations,
-    @standard,
-    old @nodes,
-    instrument,
-    @nodes[lab],
-    messages,
-  )
+  proof suspicion_spreads(@calibrations, @standard, done)
+  proof passing_is_honest(old @nodes[lab], done, @nodes[lab], @sent, messages, @nodes.size)
+  proof passing_does_work(@calibrations, @standard, old @nodes, done, @nodes[lab], messages)
   @rechecks.push(instrument)
+  @sent.extend(messages)
+  proof messages_still_agree(old @nodes, old @sent, @nodes[lab], messages, @sent)
+  messages
+}
+
+// Returns the messages that the instrument's lab sends in turn.
+pub fn Cluster.pass_on_earlier_day(edit self, suspicion: Suspicion) -> List<Message> {
+  claim @rechecks == old @rechecks
+  claim is_step_of(suspicion.instrument.lab, old @nodes, @nodes, result)
+  claim @work_left() < (old self).work_left()
+
+  lab = suspicion.instrument.lab
+  messages = @nodes[lab].pass_on_earlier_day(suspicion)
+  proof suspicion_spreads(@calibrations, @standard, suspicion)
+  proof passing_is_honest(old @nodes[lab], suspicion, @nodes[lab], @sent, messages, @nodes.size)
+  proof passing_does_work(@calibrations, @standard, old @nodes, suspicion, @nodes[lab], messages)
   @sent.extend(messages)
   proof messages_still_agree(old @nodes, old @sent, @nodes[lab], messages, @sent)
   messages

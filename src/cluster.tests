@@ -1,5 +1,7 @@
 // These tests visit every state that a small recall can reach, whatever the network does.
-import ./samples { Sample, a0, a1, b0, b1, c0, c1, calibrations_among, calibrations_of, traced_to }
+import ./samples {
+  Sample, a0, a1, b0, b1, c0, c1, calibrations_among, calibrations_of, standard, trace,
+}
 
 type FewPairs = List<(Sample, Sample)> where it.size <= 7
 
@@ -17,39 +19,50 @@ fn Cluster.next_states(self) -> List<Cluster> {
     states.push(next)
   }
 
+  for suspicion in @nodes.flat_map(node => node.backlog.list()) {
+    var next = self
+    _ = next.pass_on_earlier_day(suspicion)
+    states.push(next)
+  }
+
   states
 }
 
 // The same for two states that differ only in the order that things happened.
 fn Cluster.fingerprint(self) -> List<Text> {
   var facts = @sent.map(message => "sent {message}")
-  facts += @rechecks.map(instrument => "rechecked {instrument}")
+  facts += @rechecks.map(instrument => "rechecked {instrument} {@day_of(instrument)}")
   for node in @nodes {
     facts.push("{node.lab} {node.role} {node.has_announced}")
-    facts += node.heard.map(notice => "heard {notice}")
-    facts += node.waiting.map(instrument => "waiting {instrument}")
+    facts += node.heard.map((instrument, day) => "{node.lab} heard {instrument} {day}")
+    facts += node.waiting.map((instrument, day) => "waiting {instrument} {day}")
+    facts += node.backlog.list().map(suspicion => "backlog {suspicion}")
     facts += node.unanswered.map(notice => "unanswered {notice}")
   }
 
   facts.sorted()
 }
 
-// Lets each lab finish a recheck and retry its notices, over a network that loses nothing.
+// Lets each lab finish a recheck, pass on its earlier days and retry its notices, over a network
+// that loses nothing.
 fn Cluster.run_calm_round(edit self) {
   for lab in 0..@nodes.size {
     if @nodes[lab].next_recheck() is some(instrument) { _ = @finish_recheck(instrument) }
+    while @nodes[lab].next_earlier_day() is some(suspicion) { _ = @pass_on_earlier_day(suspicion) }
     var in_flight = @nodes[lab].unanswered.map(notice => Message.notice(notice))
     while in_flight.pop() is some(message) { in_flight += @deliver(message) }
   }
 }
 
-fn check_state(cluster: Cluster, traced: Set<Instrument>) {
-  rechecked = Set.of(cluster.rechecks)
+fn check_state(cluster: Cluster, traced: Map<Instrument, Day>) {
+  rechecked = Map.of(cluster.rechecks, instrument => (instrument, cluster.day_of(instrument)))
   expect rechecked.size == cluster.rechecks.size
-  expect traced.has_all(rechecked)
+  expect rechecked.all((instrument, day) => traced.get(instrument) is some(since) and since <= day)
   if cluster.nodes.any(node => node.has_announced) {
     expect rechecked == traced
-    expect cluster.nodes.all(node => node.waiting.is_empty() and node.unanswered.is_empty())
+    expect cluster.nodes.all(
+      node => node.waiting.is_empty() and node.backlog.is_empty() and node.unanswered.is_empty()
+    )
   }
 
   // Each round finishes a recheck or answers a notice, and an instrument causes two at most.
@@ -59,8 +72,8 @@ fn check_state(cluster: Cluster, traced: Set<Instrument>) {
 }
 
 fn check_every_state(calibrations: [Calibration]) {
-  traced = traced_to(a0, calibrations)
-  var unvisited: List<Cluster> = [Cluster(3, calibrations, a0)], seen = Set<List<Text>>()
+  traced = trace(calibrations)
+  var unvisited: List<Cluster> = [Cluster(3, calibrations, standard)], seen = Set<List<Text>>()
   while unvisited.pop() is some(cluster) {
     check_state(cluster, traced)
     for next in cluster.next_states() {

@@ -115,17 +115,17 @@ proof fn receiving_is_honest(
   claim is_honest_step(before, after, sent, sends, lab_count)
 }
 
-proof fn rechecking_is_honest(
+proof fn passing_is_honest(
   before: Node,
-  done: Instrument,
+  done: Suspicion,
   after: Node,
   sent: Set<Message>,
   sends: [Message],
   lab_count: Int,
 ) {
-  require before.is_consistent(), is_recheck_step(before, done, after, sends)
-  require every other: Lab {
-    if before.is_customer(other, done) { other < lab_count }
+  require before.is_consistent(), is_passing_step(before, done, after, sends)
+  require every notice: Notice {
+    if before.is_for_customer(notice) { notice.to < lab_count }
   }
 
   require if before.role is :working_for(notice) { sent.has(:notice(notice)) }

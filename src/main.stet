@@ -1,9 +1,10 @@
 import cli
 import io
 import ./cluster { Cluster }
+import ./days { first_day }
 import ./faults { Faults }
 import ./invent { Plan }
-import ./records { without_days }
+import ./records { Suspicion, without_days }
 import ./register { Register }
 import ./report { Summary }
 import ./simulation { Simulation }
@@ -44,7 +45,8 @@ fn run(file: cli.FileOrDash, standard_name: Str, options: Run, faults: Faults) -
   standard = everyone.find(standard_name)
     else return io.report(2, "recall: the records don't mention {standard_name}")
 
-  cluster = Cluster(everyone.lab_count(), without_days(everyone.calibrations), standard)
+  suspicion = Suspicion { since: first_day, instrument: standard }
+  cluster = Cluster(everyone.lab_count(), without_days(everyone.calibrations), suspicion)
   print_run(Simulation(cluster, faults, options.seed), everyone, options)
   0
 }

@@ -4,9 +4,12 @@
 // A Node is exactly what the lab saves. Whoever runs one has to:
 // - save it after each call, before sending any message that the call returned;
 // - keep rechecking `next_recheck()` while there is one;
+// - keep passing on `next_earlier_day()` while there is one;
 // - keep resending each notice in `unanswered`, at the waits that are given below.
-// A restart needs no rule of its own, since those last two pick up whatever was interrupted.
-import ./records { Instrument, Lab, Records }
+// A restart needs no rule of its own, since those last three pick up whatever was interrupted.
+import ./backlog { Backlog }
+import ./days { Day }
+import ./records { Instrument, Lab, Records, Suspicion }
 
 part steps
 
@@ -17,8 +20,11 @@ const longest_retry_wait = 16s
 pub fn next_retry_wait(wait: Duration) -> Duration { min(wait * 2, longest_retry_wait) }
 
 // The lab that owns `suspect` tells a lab that relied on it. There is only one such notice in a
-// recall, so it needs no sequence number.
-pub data Notice { suspect: Instrument, to: Lab }
+// recall for each day, so it needs no sequence number. One with an earlier day doesn't replace it:
+// the receiver may still be holding the first, so each has to have its own acknowledgement.
+pub data Notice { suspect: Instrument, since: Day, to: Lab }
+
+pub fn Notice.suspicion(self) -> Suspicion { Suspicion { since: @since, instrument: @suspect } }
 
 pub type Message = notice(Notice) | ack(Notice)
 
@@ -32,13 +38,17 @@ pub fn Message.receiver(self) -> Lab {
 // Why a lab is working. Its parent is the sender of the notice that set it working.
 pub type Role = idle | origin | working_for(Notice)
 
+// Instruments, each with a day from which it's suspect.
+pub type Suspects = Map<Instrument, Day>
+
 pub type Node {
   pub readonly lab: Lab,
   pub readonly records: Records,
   pub readonly role: Role = :idle,
-  pub readonly heard: Set<Notice> = Set(),        // received, and looked up in the records
-  pub readonly waiting: Set<Instrument> = Set(),  // recalled, and not yet rechecked
-  pub readonly rechecked: Set<Instrument> = Set(),
+  pub readonly heard: Suspects = Map(),       // named in notices, and looked up in the records
+  pub readonly waiting: Suspects = Map(),     // recalled, and not yet rechecked
+  pub readonly rechecked: Suspects = Map(),   // with the earliest day that has been passed on
+  pub readonly backlog: Backlog = Backlog(),  // earlier days that came after the recheck
   pub readonly unanswered: Set<Notice> = Set(),
   pub readonly has_announced: Bool = false,
 }
@@ -47,16 +57,32 @@ pub type Node {
 pub fn Node.new(lab: Lab, take records: Records) -> Node { Node { lab, records } }
 
 // The lab that has found its standard to be wrong.
-pub fn Node.originate(standard: Instrument, take records: Records) -> Node {
-  Node { lab: standard.lab, records, role: :origin, waiting: Set.of([standard]) }
+pub fn Node.originate(standard: Suspicion, take records: Records) -> Node {
+  var node = Node { lab: standard.instrument.lab, records, role: :origin }
+  node.waiting[standard.instrument] = standard.since
+  node
 }
 
-pub fn Node.has_work(self) -> Bool { not @waiting.is_empty() or not @unanswered.is_empty() }
+pub fn Node.has_work(self) -> Bool {
+  not @waiting.is_empty() or not @backlog.is_empty() or not @unanswered.is_empty()
+}
 
 pub fn Node.next_recheck(self) -> Instrument? {
   claim if result is some(instrument) { @waiting.has(instrument) } else { @waiting.is_empty() }
 
   if @waiting.is_empty() { none } else { @waiting.key_at(0) }
+}
+
+// Any order would be right. But a recheck may bring a still earlier day, so rechecks go first, and
+// then the earliest day. Otherwise day after day could run down one long chain of instruments.
+pub fn Node.next_earlier_day(self) -> Suspicion? {
+  claim if result is some(suspicion) {
+    @backlog.has(suspicion)
+  } else {
+    @backlog.is_empty() or not @waiting.is_empty()
+  }
+
+  if @waiting.is_empty() { @backlog.earliest() } else { none }
 }
 
 // Returns the messages to send.
@@ -75,18 +101,37 @@ pub fn Node.receive(edit self, message: Message) -> List<Message> {
 pub fn Node.finish_recheck(edit self, instrument: Instrument) -> List<Message> {
   require @waiting.has(instrument)
 
-  claim if (old self).is_consistent() { is_recheck_step(old self, instrument, self, result) }
+  spec done = Suspicion { since: (old @waiting)[instrument], instrument }
+  claim if (old self).is_consistent() { is_passing_step(old self, done, self, result) }
 
+  since = @waiting[instrument]
   @waiting.swap_remove(instrument)
-  @rechecked.add(instrument)
-  @recall_own_instruments(instrument)
-  notices = @notify_customers(instrument)
+  notices = @pass_on(Suspicion { since, instrument })
   notices + @report_if_finished()
 }
 
+// Passes the recall on again from a rechecked instrument. Returns the messages to send.
+pub fn Node.pass_on_earlier_day(edit self, suspicion: Suspicion) -> List<Message> {
+  require @backlog.has(suspicion)
+
+  claim if (old self).is_consistent() { is_passing_step(old self, suspicion, self, result) }
+
+  @backlog.remove(suspicion)
+  notices = @pass_on(suspicion)
+  notices + @report_if_finished()
+}
+
+fn is_news(day: Day, known: Day?) -> Bool { known is not some(since) or day < since }
+
 fn Node.receive_notice(edit self, notice: Notice) -> List<Message> {
   // A repeat would find nothing new, and a lab with a long queue gets thousands of them.
-  if @heard.add(notice) { @recall_own_instruments(notice.suspect) }
+  known = @heard.get(notice.suspect)
+  if is_news(notice.since, known) {
+    found = @records.look_up(notice.suspicion(), known)
+    @heard[notice.suspect] = notice.since
+    @recall_own_instruments(found)
+  }
+
   if @role is :idle and @has_work() { @role = :working_for(notice) }
 
   // Any other notice is acknowledged at once, even if it brought work. The parent waits for that
@@ -99,51 +144,44 @@ fn Node.receive_ack(edit self, notice: Notice) -> List<Message> {
   @report_if_finished()
 }
 
-fn Node.recall_own_instruments(edit self, suspect: Instrument) {
-  claim identical(self, Node { ..old self, waiting: @waiting })
-  claim every instrument: Instrument {
-    @waiting.has(instrument)
-      == ((old @waiting).has(instrument)
-        or (@is_affected(instrument, suspect) and not @rechecked.has(instrument)))
-  }
+fn Node.pass_on(edit self, suspicion: Suspicion) -> List<Message> {
+  known = @rechecked.get(suspicion.instrument)
+  if not is_news(suspicion.since, known) { return [] }
+  found = @records.look_up(suspicion, known)
+  @rechecked[suspicion.instrument] = suspicion.since
+  @recall_own_instruments(found)
+  @notify_customers(suspicion, found)
+}
 
-  calibrated = @records.calibrated_from(suspect)
-  for at, instrument in calibrated {
-    invariant every other: Instrument {
-      @waiting.has(other)
-        == ((old @waiting).has(other)
-          or (calibrated[..at].has(other) and other.lab == @lab and not @rechecked.has(other)))
+fn Node.recall_own_instruments(edit self, found: [Suspicion]) {
+  claim identical(self, Node { ..old self, waiting: @waiting, backlog: @backlog })
+  claim recalls(old self, found, self)
+
+  for at, suspicion in found {
+    invariant recalls(old self, found[..at], self)
+
+    Suspicion { since, instrument } = suspicion
+    if instrument.lab != @lab { continue }
+    if @rechecked.get(instrument) is some(known) {
+      if since < known { @backlog.add(suspicion) }
+    } else if is_news(since, @waiting.get(instrument)) {
+      @waiting[instrument] = since
     }
-
-    if instrument.lab == @lab and not @rechecked.has(instrument) { @waiting.add(instrument) }
   }
 }
 
-fn Node.notify_customers(edit self, suspect: Instrument) -> List<Message> {
+fn Node.notify_customers(edit self, from: Suspicion, found: [Suspicion]) -> List<Message> {
   claim identical(self, Node { ..old self, unanswered: @unanswered })
-  claim notifies_customers(old self, suspect, self, result)
+  claim notifies(old self, from, found, self, result)
   claim every message in result { message is :notice(_) }
 
   var messages = List<Message>()
-  calibrated = @records.calibrated_from(suspect)
-  for at, instrument in calibrated {
-    invariant every notice: Notice {
-      @unanswered.has(notice) == ((old @unanswered).has(notice) or messages.has(:notice(notice)))
-    }
+  for at, suspicion in found {
+    invariant notifies(old self, from, found[..at], self, messages)
+    invariant every message in messages { message is :notice(_) }
 
-    invariant every message in messages {
-      message is :notice(notice)
-        and notice.suspect == suspect
-        and @is_customer(notice.to, suspect)
-        and not (old @unanswered).has(notice)
-    }
-
-    invariant every done in calibrated[..at] {
-      done.lab == @lab or @unanswered.has(Notice { suspect, to: done.lab })
-    }
-
-    notice = Notice { suspect, to: instrument.lab }
-    if instrument.lab != @lab and @unanswered.add(notice) { messages.push(:notice(notice)) }
+    notice = Notice { suspect: from.instrument, since: from.since, to: suspicion.instrument.lab }
+    if notice.to != @lab and @unanswered.add(notice) { messages.push(:notice(notice)) }
   }
 
   messages

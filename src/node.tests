@@ -1,12 +1,12 @@
-import ./records { share_out }
-import ./samples { a0, a1, b0, b1, c0, c1, calibrations_of }
+import ./records { Calibration, share_out }
+import ./samples { a0, a1, b0, b1, c0, c1, calibrations_of, dated, from, standard }
 
-const a0_to_b = Notice { suspect: a0, to: 1 }
-const b0_to_c = Notice { suspect: b0, to: 2 }
-const c0_to_b = Notice { suspect: c0, to: 1 }
+const a0_to_b = Notice { suspect: a0, since: 0, to: 1 }
+const b0_to_c = Notice { suspect: b0, since: 0, to: 2 }
+const c0_to_b = Notice { suspect: c0, since: 0, to: 1 }
 
 fn origin(pairs: [(Instrument, Instrument)]) -> Node {
-  Node.originate(a0, share_out(calibrations_of(pairs), 3)[0])
+  Node.originate(standard, share_out(calibrations_of(pairs), 3)[0])
 }
 
 fn lab_b(pairs: [(Instrument, Instrument)]) -> Node {
@@ -54,7 +54,7 @@ test "a repeated acknowledgement doesn't stand in for another lab's" {
   _ = node.receive(:ack(a0_to_b))
   _ = node.receive(:ack(a0_to_b))
   expect not node.has_announced
-  _ = node.receive(:ack(Notice { suspect: a0, to: 2 }))
+  _ = node.receive(:ack(Notice { suspect: a0, since: 0, to: 2 }))
   expect node.has_announced
 }
 
@@ -64,4 +64,46 @@ test "a loop inside one lab ends, and needs no messages" {
   expect not node.has_announced
   expect node.finish_recheck(a1) == []
   expect node.has_announced
+}
+
+fn about(suspect: Instrument, since: Day, to: Lab) -> Notice { Notice { suspect, since, to } }
+
+fn dated_lab_b(calibrations: [Calibration]) -> Node { Node(1, share_out(calibrations, 3)[1]) }
+
+test "an earlier day after the recheck is passed on, and the new parent waits for that" {
+  var node = dated_lab_b(dated([(a0, b0, 9), (a1, b0, 3), (b0, c0, 8)]))
+  _ = node.receive(:notice(about(a0, 0, 1)))
+  expect node.finish_recheck(b0) == [:ack(about(a0, 0, 1))]
+
+  expect node.receive(:notice(about(a1, 2, 1))) == []
+  expect node.next_recheck() is none and node.next_earlier_day() == from(3, b0)
+  expect node.pass_on_earlier_day(from(3, b0)) == [:notice(about(b0, 3, 2))]
+  expect node.receive(:ack(about(b0, 3, 2))) == [:ack(about(a1, 2, 1))]
+}
+
+test "an earlier day before the recheck just takes the later one's place" {
+  var node = dated_lab_b(calibrations_of([(a0, b0), (b0, c0)]))
+  for day in [5, 3, 4] { _ = node.receive(:notice(about(a0, day, 1))) }
+  expect node.finish_recheck(b0) == [:notice(about(b0, 3, 2))]
+  expect node.next_earlier_day() is none
+}
+
+test "notices for two days each need their own acknowledgement" {
+  (first, last) = each((5, 3), (3, 5))
+  var node = dated_lab_b(calibrations_of([(a0, b0), (b0, c0)]))
+  _ = node.receive(:notice(about(a0, 5, 1)))
+  _ = node.finish_recheck(b0)
+  expect node.receive(:notice(about(a0, 3, 1))) == [:ack(about(a0, 3, 1))]
+  _ = node.pass_on_earlier_day(from(3, b0))
+  for _ in 0..2 { expect node.receive(:ack(about(b0, first, 2))) == [] }
+  expect node.receive(:ack(about(b0, last, 2))) == [:ack(about(a0, 5, 1))]
+}
+
+test "a customer is notified again only if the earlier day is news for it" {
+  var node =
+    dated_lab_b(calibrations_of([(a0, b0)]) + dated([(b0, c0, 7), (b0, a1, 4), (b0, c1, 2)]))
+  _ = node.receive(:notice(about(a0, 5, 1)))
+  expect node.finish_recheck(b0) == [:notice(about(b0, 5, 2))]
+  _ = node.receive(:notice(about(a0, 3, 1)))
+  expect node.pass_on_earlier_day(from(3, b0)) == [:notice(about(b0, 3, 0))]
 }

@@ -1,48 +1,97 @@
 // Why a recall can't go on forever: a count of the work left, which no step raises.
 part of cluster
 
-// A calibration calls for three things at most: its instrument is recalled, it's rechecked, and the
-// notice about its reference is answered. Counting those that a recall never needs does no harm.
-spec fn work_left_for(link: Calibration, nodes: [Node]) -> Int {
+// Every day that an instrument can be suspect from.
+spec fn possible_days(calibrations: [Calibration], standard: Suspicion) -> [Day] {
+  [standard.since] + calibrations.filter_map(each => each.day)
+}
+
+spec fn is_passed_on(suspicion: Suspicion, node: Node) -> Bool {
+  covers(node.rechecked, suspicion) and not node.has_to_pass_on(suspicion)
+}
+
+// For each day, a calibration calls for three things at most: its instrument is recalled, that's
+// passed on, and the notice about its reference is answered. Counting those that a recall never
+// needs does no harm.
+spec fn work_left_for(link: Calibration, since: Day, nodes: [Node]) -> Int {
   claim 0 <= result <= 3
 
   supplier = nodes.get(link.reference.lab) else return 0
   customer = nodes.get(link.instrument.lab) else return 0
-  notice = Notice { suspect: link.reference, to: link.instrument.lab }
-  Int(not customer.has_recalled(link.instrument))
-    + Int(not customer.rechecked.has(link.instrument))
-    + Int(not supplier.rechecked.has(link.reference) or supplier.unanswered.has(notice))
+  suspicion = Suspicion { since, instrument: link.instrument }
+  notice = Notice { suspect: link.reference, since, to: link.instrument.lab }
+  Int(not customer.has_recalled(suspicion))
+    + Int(not is_passed_on(suspicion, customer))
+    + Int(not covers(supplier.rechecked, notice.suspicion()) or supplier.unanswered.has(notice))
 }
 
-spec fn total_work_left(calibrations: [Calibration], nodes: [Node]) -> Int {
-  calibrations.sum(link => work_left_for(link, nodes))
+spec fn work_left_on(calibrations: [Calibration], day: Day, nodes: [Node]) -> Int {
+  claim 0 <= result <= 3 * calibrations.size
+
+  calibrations.sum(link => work_left_for(link, day, nodes))
 }
 
-// A lab waits only for notices that its records call for, about instruments that it has rechecked.
+spec fn total_work_left(calibrations: [Calibration], days: [Day], nodes: [Node]) -> Int {
+  days.sum(day => work_left_on(calibrations, day, nodes))
+}
+
+// A lab waits only for notices with a day that it has passed on.
 spec fn awaits_only_customers(node: Node) -> Bool {
   every notice: Notice {
     if node.unanswered.has(notice) {
-      node.rechecked.has(notice.suspect) and node.is_customer(notice.to, notice.suspect)
+      covers(node.rechecked, notice.suspicion()) and node.is_for_customer(notice)
     }
   }
 }
 
-proof fn total_falls(calibrations: [Calibration], before: [Node], after: [Node]) {
-  require every link in calibrations { work_left_for(link, after) <= work_left_for(link, before) }
-  claim total_work_left(calibrations, after) <= total_work_left(calibrations, before)
+proof fn total_is_limited(calibrations: [Calibration], days: [Day], nodes: [Node]) {
+  claim 0 <= total_work_left(calibrations, days, nodes) <= 3 * calibrations.size * days.size
+
+  if days.size > 0 { total_is_limited(calibrations, days[..days.size - 1], nodes) }
+}
+
+proof fn day_falls(calibrations: [Calibration], day: Day, before: [Node], after: [Node]) {
+  require every link in calibrations {
+    work_left_for(link, day, after) <= work_left_for(link, day, before)
+  }
+
+  claim work_left_on(calibrations, day, after) <= work_left_on(calibrations, day, before)
   claim every link in calibrations {
-    if work_left_for(link, after) < work_left_for(link, before) {
-      total_work_left(calibrations, after) < total_work_left(calibrations, before)
+    if work_left_for(link, day, after) < work_left_for(link, day, before) {
+      work_left_on(calibrations, day, after) < work_left_on(calibrations, day, before)
     }
   }
 
   if calibrations.size > 0 {
-    total_falls(calibrations[..calibrations.size - 1], before, after)
+    day_falls(calibrations[..calibrations.size - 1], day, before, after)
+  }
+}
+
+proof fn total_falls(calibrations: [Calibration], days: [Day], before: [Node], after: [Node]) {
+  require every link in calibrations {
+    every day: Day {
+      work_left_for(link, day, after) <= work_left_for(link, day, before)
+    }
+  }
+
+  claim total_work_left(calibrations, days, after) <= total_work_left(calibrations, days, before)
+  claim every link in calibrations {
+    every day in days {
+      if work_left_for(link, day, after) < work_left_for(link, day, before) {
+        total_work_left(calibrations, days, after) < total_work_left(calibrations, days, before)
+      }
+    }
+  }
+
+  if days.size > 0 {
+    day_falls(calibrations, days[days.size - 1], before, after)
+    total_falls(calibrations, days[..days.size - 1], before, after)
   }
 }
 
 proof fn receiving_adds_no_work(
   calibrations: [Calibration],
+  standard: Suspicion,
   nodes: [Node],
   message: Message,
   after: Node,
@@ -52,9 +101,11 @@ proof fn receiving_adds_no_work(
 
   require hold_their_shares(nodes, calibrations), are_consistent(nodes), lab < nodes.size
   require awaits_only_customers(nodes[lab]), is_receive_step(nodes[lab], message, after, sends)
+  require traces_back(calibrations, standard, message.subject().suspicion())
 
-  spec work_before = total_work_left(calibrations, nodes)
-  spec work_after = total_work_left(calibrations, nodes.with_item_at(lab, after))
+  spec days = possible_days(calibrations, standard)
+  spec work_before = total_work_left(calibrations, days, nodes)
+  spec work_after = total_work_left(calibrations, days, nodes.with_item_at(lab, after))
   claim work_after <= work_before
   claim if message is :ack(notice) and nodes[lab].unanswered.has(notice) {
     work_after < work_before
@@ -64,47 +115,27 @@ proof fn receiving_adds_no_work(
     sends == [:ack(notice)] or work_after < work_before
   }
 
-  // No calibration's count rises, so it's enough to name one whose count falls.
-  next = nodes.with_item_at(lab, after)
-  total_falls(calibrations, nodes, next)
-  match message {
-    :ack(notice) => if nodes[lab].unanswered.has(notice) {
-      prove every instrument: Instrument {
-        if instrument.lab == notice.to
-            and nodes[lab].records.show(notice.suspect, instrument, none) {
-          work_after < work_before
-        }
-      } by {
-        link = Calibration { reference: notice.suspect, instrument }
-        prove calibrations.has(link)
-        prove work_left_for(link, next) < work_left_for(link, nodes)
-      }
-    }
-    :notice(notice) => if after.role != nodes[lab].role {
-      link = Calibration { reference: notice.suspect, instrument: after.waiting.key_at(0) }
-      prove calibrations.has(link)
-      prove work_left_for(link, next) < work_left_for(link, nodes)
-    }
-  }
+  total_falls(calibrations, days, nodes, nodes.with_item_at(lab, after))
 }
 
-proof fn rechecking_does_work(
+proof fn passing_does_work(
   calibrations: [Calibration],
-  standard: Instrument,
+  standard: Suspicion,
   nodes: [Node],
-  done: Instrument,
+  done: Suspicion,
   after: Node,
   sends: [Message],
 ) {
-  require hold_their_shares(nodes, calibrations), are_consistent(nodes), done.lab < nodes.size
-  require traces_back(calibrations, standard, done),
-    is_recheck_step(nodes[done.lab], done, after, sends)
+  spec lab = done.instrument.lab
 
-  spec work_before = total_work_left(calibrations, nodes)
-  spec work_after = total_work_left(calibrations, nodes.with_item_at(done.lab, after))
+  require hold_their_shares(nodes, calibrations), are_consistent(nodes), lab < nodes.size
+  require traces_back(calibrations, standard, done), is_passing_step(nodes[lab], done, after, sends)
+
+  spec days = possible_days(calibrations, standard)
+  spec work_before = total_work_left(calibrations, days, nodes)
+  spec work_after = total_work_left(calibrations, days, nodes.with_item_at(lab, after))
   claim work_after <= work_before
   claim done == standard or work_after < work_before
 
-  next = nodes.with_item_at(done.lab, after)
-  total_falls(calibrations, nodes, next)
+  total_falls(calibrations, days, nodes, nodes.with_item_at(lab, after))
 }

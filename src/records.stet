@@ -32,7 +32,7 @@ spec fn is_in_order_of_days(suspicions: [Suspicion]) -> Bool {
 pub spec fn Records.show(self, reference: Instrument, instrument: Instrument, day: Day?) -> Bool {
   match day {
     some(since) => @dated_from(reference).has(Suspicion { since, instrument })
-    none => @calibrated_from(reference).has(instrument)
+    none => @undated_from(reference).has(instrument)
   }
 }
 
@@ -67,7 +67,7 @@ pub fn Records.look_up(self, from: Suspicion, known: Day?) -> List<Suspicion> {
   dated = @dated_from(from.instrument)
   start = count_before(dated, from.since)
   end = if known is some(day) { count_before(dated, day) } else { dated.size }
-  undated = @calibrated_from(from.instrument)
+  undated = @undated_from(from.instrument)
   var found = undated.map(instrument => Suspicion { since: from.since, instrument })
   found.extend(dated[start..end])
   found
@@ -81,7 +81,7 @@ fn count_before(suspicions: [Suspicion], day: Day) -> Size {
   suspicions.partition_point(each => each.since < day)
 }
 
-pub fn Records.calibrated_from(self, reference: Instrument) -> [Instrument] {
+fn Records.undated_from(self, reference: Instrument) -> [Instrument] {
   if @undated.get(reference) is some(instruments) { instruments } else { [] }
 }
 

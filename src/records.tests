@@ -1,21 +1,19 @@
-import ./samples { a0, a1, b0, b1, c0, c1, calibrations_of, dated }
+import ./samples { a0, a1, b0, b1, c0, c1, calibrations_of, dated, from }
 
 test "a lab holds only the calibrations that it took part in" {
   shares = share_out(calibrations_of([(a0, a1), (a0, b0), (a0, b1), (b0, c0), (c0, c1)]), 3)
 
-  expect shares[0].calibrated_from(a0) == [a1, b0, b1]
-  expect shares[1].calibrated_from(a0) == [b0, b1]
-  expect shares[2].calibrated_from(a0).is_empty()
+  expect shares[0].undated_from(a0) == [a1, b0, b1]
+  expect shares[1].undated_from(a0) == [b0, b1]
+  expect shares[2].undated_from(a0).is_empty()
 
-  expect shares[0].calibrated_from(b0).is_empty()
-  expect shares[1].calibrated_from(b0) == [c0]
-  expect shares[2].calibrated_from(b0) == [c0]
+  expect shares[0].undated_from(b0).is_empty()
+  expect shares[1].undated_from(b0) == [c0]
+  expect shares[2].undated_from(b0) == [c0]
 
-  expect shares[1].calibrated_from(c0).is_empty()
-  expect shares[2].calibrated_from(c0) == [c1]
+  expect shares[1].undated_from(c0).is_empty()
+  expect shares[2].undated_from(c0) == [c1]
 }
-
-fn from(since: Day, instrument: Instrument) -> Suspicion { Suspicion { since, instrument } }
 
 const mixed = dated([(a0, b0, 30), (a0, b1, 10), (a0, c0, 20), (a0, b0, 20), (a1, c1, 20)])
   + calibrations_of([(a0, a1)])

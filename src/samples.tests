@@ -1,6 +1,6 @@
 // Instruments and records that several test files use.
 import ./days { Day }
-import ./records { Calibration, Instrument }
+import ./records { Calibration, Instrument, Suspicion }
 
 // The letter is the lab.
 pub const a0 = Instrument { lab: 0, serial: 0 }
@@ -9,6 +9,11 @@ pub const b0 = Instrument { lab: 1, serial: 0 }
 pub const b1 = Instrument { lab: 1, serial: 1 }
 pub const c0 = Instrument { lab: 2, serial: 0 }
 pub const c1 = Instrument { lab: 2, serial: 1 }
+
+pub fn from(since: Day, instrument: Instrument) -> Suspicion { Suspicion { since, instrument } }
+
+// Recalls in the tests begin with this.
+pub const standard = from(0, a0)
 
 // Each pair is a reference, and an instrument that was calibrated from it.
 pub fn calibrations_of(pairs: [(Instrument, Instrument)]) -> List<Calibration> {
@@ -34,15 +39,19 @@ pub fn calibrations_among(pairs: [(Sample, Sample)]) -> List<Calibration> {
   calibrations_of(pairs.map(((from, to)) => (from.instrument, to.instrument)))
 }
 
-// A plain model of what a recall has to reach, worked out from everyone's records at once.
-pub fn traced_to(standard: Instrument, calibrations: [Calibration]) -> Set<Instrument> {
-  var traced = Set.of([standard])
+// A plain model of what a recall has to reach and since when, from everyone's records at once.
+pub fn trace(calibrations: [Calibration]) -> Map<Instrument, Day> {
+  var traced = Map.of_pairs([(standard.instrument, standard.since)])
   loop {
-    size_before = traced.size
+    before = copy traced
     for calibration in calibrations {
-      if traced.has(calibration.reference) { traced.add(calibration.instrument) }
+      since = before.get(calibration.reference) else continue
+      day = calibration.day else since
+      if since <= day {
+        traced[calibration.instrument] = min(day, traced.get(calibration.instrument) else day)
+      }
     }
 
-    if traced.size == size_before { return traced }
+    if traced == before { return traced }
   }
 }

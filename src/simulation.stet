@@ -127,7 +127,7 @@ fn Simulation.handle(edit self, lab: Lab, input: Input) -> List<Message> {
 
   role_before = @cluster.nodes[lab].role
   had_announced = @cluster.nodes[lab].has_announced
-  messages: List<Message> = match input {
+  var messages: List<Message> = match input {
     :start => {
       for notice in @cluster.nodes[lab].unanswered.keys() {
         invariant @has_run_only(lab, old self) and @is_up(lab)
@@ -150,6 +150,14 @@ fn Simulation.handle(edit self, lab: Lab, input: Input) -> List<Message> {
       if @cluster.nodes[lab].unanswered.has(notice) { @retry(notice, next_retry_wait(waited)) }
       []
     }
+  }
+
+  // This takes no time, so it's saved along with the rest of the step.
+  while @cluster.nodes[lab].next_earlier_day() is some(suspicion) {
+    invariant @has_run_only(lab, old self) and @is_up(lab)
+    invariant every message in messages { message.sender() == lab }
+
+    messages += @cluster.pass_on_earlier_day(suspicion)
   }
 
   node = @cluster.nodes[lab]

@@ -3,20 +3,22 @@ import ./invent
 import ./onlookers { Benches, Outages, Parents, Retries, Traffic }
 import ./records { Calibration }
 import ./register
-import ./samples { Sample, a0, a1, b0, b1, c0, c1, calibrations_among, calibrations_of, traced_to }
+import ./samples {
+  Sample, a0, a1, b0, b1, c0, c1, calibrations_among, calibrations_of, standard, trace,
+}
 
 const tangle =
   calibrations_of([(a0, b0), (a0, c0), (b0, c1), (c0, b1), (b1, a1), (c1, a1), (a1, b0)])
 
 // Runs a recall of a0 to its end, judges every step, and returns the events.
 fn watch(lab_count: Size, calibrations: [Calibration], faults: Faults, seed: u64) -> List<Event> {
-  traced = traced_to(a0, calibrations)
+  traced = trace(calibrations)
 
   // Once it's calm, every lab is up and every notice is retried within 3s + 16s. After that, an
   // instrument takes at most one recheck, one notice and one acknowledgement.
   deadline = faults.calm_after + 3s + 16s + 600ms * traced.size
 
-  var simulation = Simulation(Cluster(lab_count, calibrations, a0), faults, seed)
+  var simulation = Simulation(Cluster(lab_count, calibrations, standard), faults, seed)
   var history = List<Event>(), rechecked = Set<Instrument>(), unanswered = Set<Notice>()
   var is_announced = false
   var outages = Outages {}, traffic = Traffic {}, retries = Retries {}
@@ -53,7 +55,7 @@ fn watch(lab_count: Size, calibrations: [Calibration], faults: Faults, seed: u64
 }
 
 test "with no faults, a notice and its acknowledgement are each sent once" (seed: u64) {
-  notice = Notice { suspect: a0, to: 1 }
+  notice = Notice { suspect: a0, since: 0, to: 1 }
   expect watch(2, calibrations_of([(a0, b0)]), Faults { calm_after: 0s }, seed) == [
     :rechecked(a0),
     :sent(:notice(notice)),
@@ -67,7 +69,7 @@ test "with no faults, a notice and its acknowledgement are each sent once" (seed
 }
 
 test "a notice is retried after 1 s, and the wait doubles up to 16 s" {
-  cluster = Cluster(2, calibrations_of([(a0, b0)]), a0)
+  cluster = Cluster(2, calibrations_of([(a0, b0)]), standard)
   var simulation = Simulation(cluster, Faults { loss: 100, crash: 0 }, 1), times = List<Duration>()
   while simulation.step() {
     if simulation.events.any(event => event is :sent(:notice(_)) | :retried(_)) {
@@ -91,7 +93,7 @@ test "a recall survives labs that crash at every step" (seed: u64) {
 }
 
 test "a restart takes up whatever the crash cut short" {
-  notice = Notice { suspect: a0, to: 1 }
+  notice = Notice { suspect: a0, since: 0, to: 1 }
   var history = List<Event>()
   for seed in 0..200 {
     history += watch(2, calibrations_of([(a0, b0)]), Faults { crash: 30 }, u64(seed))
@@ -111,7 +113,7 @@ test "a restart takes up whatever the crash cut short" {
 }
 
 test "a crash may come after none, some or all of a step's messages" {
-  cluster = Cluster(3, calibrations_of([(a0, b0), (a0, c0)]), a0)
+  cluster = Cluster(3, calibrations_of([(a0, b0), (a0, c0)]), standard)
   var sent_counts = Set<Int>()
   for seed in 0..200 {
     var simulation = Simulation(cluster, Faults { crash: 30 }, u64(seed))
@@ -125,9 +127,9 @@ test "a crash may come after none, some or all of a step's messages" {
 }
 
 test "a message that reaches a crashed lab is lost, and changes nothing" {
-  notice = Notice { suspect: a0, to: 1 }
+  notice = Notice { suspect: a0, since: 0, to: 1 }
   message = each(Message.notice(notice), :ack(notice))
-  cluster = Cluster(2, calibrations_of([(a0, b0)]), a0)
+  cluster = Cluster(2, calibrations_of([(a0, b0)]), standard)
   var simulation = Simulation(cluster, Faults { calm_after: 0s }, 1)
   while not simulation.events.has(:sent(message)) { expect simulation.step() }
 

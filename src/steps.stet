@@ -15,35 +15,67 @@ pub spec fn Message.sender(self) -> Lab {
   }
 }
 
+// Whether the instrument is there with this day or an earlier one.
+pub spec fn covers(suspects: Suspects, suspicion: Suspicion) -> Bool {
+  suspects.get(suspicion.instrument) is some(since) and since <= suspicion.since
+}
+
+// Whether the instrument is there with just this day.
+pub spec fn lists(suspects: Suspects, suspicion: Suspicion) -> Bool {
+  suspects.get(suspicion.instrument) == suspicion.since
+}
+
 // What holds of a node between calls.
 pub spec fn Node.is_consistent(self) -> Bool {
-  (@role is :idle) == (@waiting.is_empty() and @unanswered.is_empty())
-    and (every instrument in @waiting { instrument.lab == @lab and not @rechecked.has(instrument) })
+  (@role is :idle) == (not @has_work())
+    and (every instrument: Instrument {
+      if @waiting.has(instrument) { instrument.lab == @lab and not @rechecked.has(instrument) }
+    })
+    and (every each: Suspicion {
+      if @backlog.has(each) {
+        each.instrument.lab == @lab and @rechecked.has(each.instrument)
+      }
+    })
     and (every notice in @unanswered { notice.suspect.lab == @lab })
-    and (every notice in @heard { @has_acted_on(notice) })
+    and @has_followed(@heard)
+    and @has_followed(@rechecked)
     and (if @role is :working_for(notice) { notice.to == @lab and @has_acted_on(notice) })
 }
 
-pub spec fn Node.has_recalled(self, instrument: Instrument) -> Bool {
-  @waiting.has(instrument) or @rechecked.has(instrument)
+// The lab knows of this suspicion, or of an earlier day for its instrument.
+pub spec fn Node.has_recalled(self, suspicion: Suspicion) -> Bool {
+  covers(@waiting, suspicion) or covers(@rechecked, suspicion) or @backlog.has(suspicion)
 }
 
-// The lab has had this notice and recalled all that it's about, so a repeat would bring no work.
-pub spec fn Node.has_acted_on(self, notice: Notice) -> Bool {
-  @heard.has(notice) and every instrument: Instrument {
-    if @is_affected(instrument, notice.suspect) { @has_recalled(instrument) }
+// The lab has still to pass this on, after a recheck or without one.
+pub spec fn Node.has_to_pass_on(self, suspicion: Suspicion) -> Bool {
+  lists(@waiting, suspicion) or @backlog.has(suspicion)
+}
+
+// The lab has a recheck to do, or an earlier day to pass on.
+pub spec fn Node.has_own_work(self) -> Bool { not @waiting.is_empty() or not @backlog.is_empty() }
+
+// The lab has recalled each of its own instruments that these suspects lead to.
+spec fn Node.has_followed(self, suspects: Suspects) -> Bool {
+  every from: Suspicion {
+    every to: Suspicion {
+      if lists(suspects, from) and @is_affected(to, from) { @has_recalled(to) }
+    }
   }
 }
 
-// Whether this is one of the lab's own instruments, and was calibrated from `suspect`.
-pub spec fn Node.is_affected(self, instrument: Instrument, suspect: Instrument) -> Bool {
-  instrument.lab == @lab and @records.show(suspect, instrument, none)
+// The lab has had this notice, or one with an earlier day, so a repeat would bring no work.
+pub spec fn Node.has_acted_on(self, notice: Notice) -> Bool { covers(@heard, notice.suspicion()) }
+
+// Whether `from` leads to `to`, which is about one of the lab's own instruments.
+pub spec fn Node.is_affected(self, to: Suspicion, from: Suspicion) -> Bool {
+  to.instrument.lab == @lab and @records.lead(from, to)
 }
 
-// Whether `other` is another lab, and relied on `suspect`.
-pub spec fn Node.is_customer(self, other: Lab, suspect: Instrument) -> Bool {
-  other != @lab and any instrument: Instrument {
-    instrument.lab == other and @records.show(suspect, instrument, none)
+// Whether the notice is for another lab, and leads to one of that lab's instruments.
+pub spec fn Node.is_for_customer(self, notice: Notice) -> Bool {
+  notice.to != @lab and any to: Suspicion {
+    to.instrument.lab == notice.to and @records.lead(notice.suspicion(), to)
   }
 }
 
@@ -55,13 +87,20 @@ pub spec fn is_receive_step(before: Node, message: Message, after: Node, sends: 
 }
 
 spec fn is_notice_step(before: Node, notice: Notice, after: Node, sends: [Message]) -> Bool {
-  identical(after, Node { ..before, role: after.role, heard: after.heard, waiting: after.waiting })
-    and (every other: Notice {
-      after.heard.has(other) == (before.heard.has(other) or other == notice)
-    })
+  identical(after, Node {
+    ..before,
+    role: after.role,
+    heard: after.heard,
+    waiting: after.waiting,
+    backlog: after.backlog,
+  })
+    and takes_in(before.heard, notice.suspicion(), after.heard)
     and after.is_consistent()
-    and recalls_from(before, notice.suspect, after)
-    and (after.role == before.role or (before.role is :idle and after.role == :working_for(notice)))
+    and recalls_from(before, notice.suspicion(), after)
+    and (after.role == before.role
+      or (before.role is :idle
+        and not before.has_acted_on(notice)
+        and after.role == :working_for(notice)))
     and (if after.role == :working_for(notice) {
       sends.is_empty()
     } else {
@@ -83,35 +122,85 @@ spec fn is_ack_step(before: Node, notice: Notice, after: Node, sends: [Message])
     and reports_if_finished(before, after, sends)
 }
 
-pub spec fn is_recheck_step(before: Node, done: Instrument, after: Node, sends: [Message]) -> Bool {
+// A finished recheck, or an earlier day that's passed on.
+pub spec fn is_passing_step(before: Node, done: Suspicion, after: Node, sends: [Message]) -> Bool {
   after.lab == before.lab
     and identical(after.records, before.records)
     and identical(after.heard, before.heard)
-    and before.waiting.has(done)
-    and (every other: Instrument {
-      after.rechecked.has(other) == (before.rechecked.has(other) or other == done)
-    })
+    and before.has_to_pass_on(done)
+    and not after.has_to_pass_on(done)
+    and takes_in(before.rechecked, done, after.rechecked)
     and recalls_from(before, done, after)
     and notifies_customers(before, done, after, sends)
     and reports_if_finished(before, after, sends)
 }
 
-spec fn recalls_from(before: Node, suspect: Instrument, after: Node) -> Bool {
+// The suspicion's instrument gets its day, unless it has an earlier one.
+spec fn takes_in(before: Suspects, suspicion: Suspicion, after: Suspects) -> Bool {
   every instrument: Instrument {
-    after.waiting.has(instrument)
-      == ((before.waiting.has(instrument) or before.is_affected(instrument, suspect))
-        and not after.rechecked.has(instrument))
+    if instrument == suspicion.instrument and not covers(before, suspicion) {
+      after.get(instrument) == suspicion.since
+    } else {
+      after.get(instrument) == before.get(instrument)
+    }
   }
 }
 
-spec fn notifies_customers(
+// Nothing is forgotten, and any new work is news that `from` leads to.
+spec fn recalls_from(before: Node, from: Suspicion, after: Node) -> Bool {
+  every each: Suspicion {
+    (if before.has_recalled(each) { after.has_recalled(each) })
+      and (if after.has_to_pass_on(each) and not before.has_to_pass_on(each) {
+        before.is_affected(each, from) and not covers(after.rechecked, each)
+      })
+  }
+}
+
+// The same, for a list that has been looked up, all of which is recalled if it's the lab's own.
+spec fn recalls(before: Node, found: [Suspicion], after: Node) -> Bool {
+  every each: Suspicion {
+    is_found = found.has(each) and each.instrument.lab == before.lab
+    (if before.has_recalled(each) or is_found { after.has_recalled(each) })
+      and (if lists(after.waiting, each) and not lists(before.waiting, each) {
+        is_found and not after.rechecked.has(each.instrument)
+      })
+      and after.backlog.has(each)
+        == (before.backlog.has(each)
+          or (is_found
+            and after.rechecked.has(each.instrument)
+            and not covers(after.rechecked, each)))
+  }
+}
+
+// A customer is notified just if the day is news, and leads to something new at that customer.
+spec fn notifies_customers(before: Node, from: Suspicion, after: Node, sends: [Message]) -> Bool {
+  known = before.rechecked.get(from.instrument)
+  every notice: Notice {
+    is_due = notice.suspicion() == from
+      and notice.to != before.lab
+      and not covers(before.rechecked, from)
+      and any to: Suspicion {
+        to.instrument.lab == notice.to and before.records.newly_lead(from, known, to)
+      }
+
+    after.unanswered.has(notice) == (before.unanswered.has(notice) or is_due)
+      and sends.has(:notice(notice)) == (is_due and not before.unanswered.has(notice))
+  }
+}
+
+// The same, for a list that has been looked up.
+spec fn notifies(
   before: Node,
-  suspect: Instrument,
+  from: Suspicion,
+  found: [Suspicion],
   after: Node,
   sends: [Message],
 ) -> Bool {
   every notice: Notice {
-    is_due = notice.suspect == suspect and before.is_customer(notice.to, suspect)
+    is_due = notice.suspicion() == from
+      and notice.to != before.lab
+      and any to in found { to.instrument.lab == notice.to }
+
     after.unanswered.has(notice) == (before.unanswered.has(notice) or is_due)
       and sends.has(:notice(notice)) == (is_due and not before.unanswered.has(notice))
   }
