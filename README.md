@@ -29,6 +29,12 @@ the arrow, so `a/x-->b/y` is refused too. For an instrument named `x-`, write `a
 A calibration may give its day before any comment, as in `a/x -> b/y on 2026-03-14 # yearly`. That
 has to be a real day in the years 0001 to 9999, written as YYYY-MM-DD.
 
+`--since DAY` makes the standard suspect from that day on. A dated calibration then passes the
+recall on only if its reference is suspect from that day or an earlier one, and its instrument is
+suspect from the calibration's day. An undated one always passes it on, with its reference's day.
+The earliest day counts. Each instrument that's listed ends with ` since DAY`, and so does each
+trace line about a message. Without `--since`, days limit nothing and aren't printed.
+
 `--list` prints just the rechecked instruments in place of the summary, sorted by lab and then by
 name.
 

@@ -7,6 +7,9 @@ pub type Day = time.DayNumber
 // 0001-01-01.
 pub const first_day: Day = -719_162
 
+// A day that's given as an option.
+pub type GivenDay = Date where it.day_number() >= first_day, "must be in the years 0001 to 9999"
+
 // Reads exactly YYYY-MM-DD, for a real Gregorian day in the years 0001 to 9999.
 pub fn parse(text: Str) -> Day? {
   day = (try Date.parse(text)).day_number()

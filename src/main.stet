@@ -1,10 +1,10 @@
 import cli
 import io
 import ./cluster { Cluster }
-import ./days { first_day }
+import ./days { GivenDay, first_day }
 import ./faults { Faults }
 import ./invent { Plan }
-import ./records { Suspicion, without_days }
+import ./records { Instrument, Suspicion, without_days }
 import ./register { Register }
 import ./report { Summary }
 import ./simulation { Simulation }
@@ -15,12 +15,14 @@ type Command =
   | invent(Plan)  // print made-up records, in which lab1/gauge1 is a standard
 
 data Run {
-  seed: u64 = 1,  // the same seed gives the same run
-  trace: Bool,    // print every event
-  list: Bool,     // print the rechecked instruments in place of the summary
+  since: GivenDay?,  // the standard is suspect from this day on, as YYYY-MM-DD
+  seed: u64 = 1,     // the same seed gives the same run
+  trace: Bool,       // print every event
+  list: Bool,        // print the rechecked instruments in place of the summary
 }
 
 Command is cli.Cli
+Run is cli.Cli { since as "--since DAY" }
 
 fn main() -> u8 {
   command = cli.read<Command>("recall") catch e { return cli.report(e) }
@@ -45,22 +47,35 @@ fn run(file: cli.FileOrDash, standard_name: Str, options: Run, faults: Faults) -
   standard = everyone.find(standard_name)
     else return io.report(2, "recall: the records don't mention {standard_name}")
 
-  suspicion = Suspicion { since: first_day, instrument: standard }
-  cluster = Cluster(everyone.lab_count(), without_days(everyone.calibrations), suspicion)
+  cluster = start_recall(everyone, standard, options.since)
   print_run(Simulation(cluster, faults, options.seed), everyone, options)
   0
 }
 
+fn start_recall(everyone: Register, standard: Instrument, since: GivenDay?) -> Cluster {
+  suspicion = Suspicion { since: since?.day_number() else first_day, instrument: standard }
+  if since is not none {
+    return Cluster(everyone.lab_count(), everyone.calibrations, suspicion)
+  }
+
+  // The first day alone wouldn't lift the limits, since a dated calibration passes on its own day.
+  Cluster(everyone.lab_count(), without_days(everyone.calibrations), suspicion)
+}
+
 fn print_run(take simulation: Simulation, names: Register, options: Run) {
-  var summary = Summary()
+  shows_days = options.since is not none
+  var summary = Summary(shows_days)
   io.with_stdout(print => {
     while simulation.step() {
       for event in simulation.events {
         summary.add(simulation.now, event)
-        if options.trace { print(report.trace_line(names, simulation.now, event)) }
+        if options.trace {
+          print(report.trace_line(names, simulation.now, event, shows_days))
+        }
       }
     }
 
-    print(if options.list { summary.list(names) } else { summary.text(names) })
+    cluster = simulation.cluster
+    print(if options.list { summary.list(names, cluster) } else { summary.text(names, cluster) })
   })
 }

@@ -148,9 +148,10 @@ test "bad input is refused" with scenarios {
 }
 
 test "a bad day in the records is refused" with scenarios {
+  options = each("", " --list", " --since 2026-01-01")
   with_tool(() => {
     expect run_command(
-      "run - a/std",
+      "run - a/std{options}",
       input: "a/std -> b/x on 2000-02-29\nb/x -> c/x on 2100-02-29\n",
     ) == refusal("line 2: expected a real date, as YYYY-MM-DD, after \"on\"")
   })
@@ -172,6 +173,154 @@ test "without --since, days limit nothing" with scenarios {
     """
   with_tool(() => {
     expect run_command("run - a/std", input) == CommandResult { stdout: expected }
+  })
+}
+
+test "a dated calibration passes the recall on only from its reference's day on" with scenarios {
+  input = """
+    national/kg -> east/weights on 2026-02-28
+    national/kg -> north/weights on 2026-03-01 # on the day itself
+    national/kg -> south/weights on 2026-06-10
+    east/weights -> bakery/scale on 2026-09-01
+    north/weights -> pharmacy/balance on 2026-03-01
+    south/weights -> dairy/scale on 2026-06-09
+    south/weights -> mill/scale on 2026-07-01
+
+    """
+  expected = """
+    mill/scale since 2026-07-01
+    national/kg since 2026-03-01
+    north/weights since 2026-03-01
+    pharmacy/balance since 2026-03-01
+    south/weights since 2026-06-10
+
+    """
+  command = "run - national/kg --since 2026-03-01 --list"
+  with_tool(() => {
+    expect run_command(command, input) == CommandResult { stdout: expected }
+  })
+}
+
+test "an earlier day that comes by a longer path recalls more" with scenarios {
+  input = """
+    a/std -> hub/w on 2026-09-01
+    hub/w -> late/x on 2026-10-01
+    hub/w -> early/x on 2026-05-01
+    hub/w -> never/x on 2026-03-31
+    early/x -> early/y on 2026-05-02
+    early/y -> hub/w on 2026-06-01
+    early/y -> a/std on 2026-06-02
+    late/x -> end/x on 2026-04-20
+    hub/w -> late/x on 2026-04-15
+    a/std -> b/x on 2026-02-01
+    b/x -> c/x on 2026-02-15
+    c/x -> d/x on 2026-03-01
+    d/x -> hub/w on 2026-04-01
+
+    """
+  expected = """
+    a/std since 2026-01-01
+    b/x since 2026-02-01
+    c/x since 2026-02-15
+    d/x since 2026-03-01
+    early/x since 2026-05-01
+    early/y since 2026-05-02
+    end/x since 2026-04-20
+    hub/w since 2026-04-01
+    late/x since 2026-04-15
+
+    """
+  command = "run - a/std --since 2026-01-01 --list --loss 50 --repeat 50 --crash 20 --seed 7"
+  with_tool(() => {
+    expect run_command(command, input) == CommandResult { stdout: expected }
+  })
+}
+
+test "an undated calibration passes on its reference's day" with scenarios {
+  input = """
+    a/std -> b/x on 2026-05-01
+    b/x -> c/x
+    c/x -> d/old on 2026-04-30
+    c/x -> d/new on 2026-05-01
+    a/std -> e/x on 2026-08-01
+    a/std -> e/x
+    e/x -> f/x on 2026-01-02
+    a/std -> g/x on 2025-12-31
+    g/x -> h/x
+
+    """
+  expected = """
+    a/std since 2026-01-01
+    b/x since 2026-05-01
+    c/x since 2026-05-01
+    d/new since 2026-05-01
+    e/x since 2026-01-01
+    f/x since 2026-01-02
+
+    """
+  command = "run - a/std --since 2026-01-01 --list"
+  with_tool(() => {
+    expect run_command(command, input) == CommandResult { stdout: expected }
+  })
+}
+
+test "the earliest day that passes the recall on counts, and nothing clears it" with scenarios {
+  input = """
+    a/std -> b/x on 2025-02-28
+    a/std -> b/x on 2023-02-28
+    a/std -> b/x on 2024-02-29
+    a/good -> b/x on 2025-06-01
+    b/x -> c/x on 2024-02-28
+    b/x -> c/y on 2026-01-01
+
+    """
+  expected = """
+    a/std since 2024-01-01
+    b/x since 2024-02-29
+    c/y since 2026-01-01
+
+    """
+  command = "run - a/std --since 2024-01-01 --list"
+  with_tool(() => {
+    expect run_command(command, input) == CommandResult { stdout: expected }
+  })
+}
+
+test "--since ends each row and each line about a message with a day" (seed: u64) with scenarios {
+  input = "a/x -> b/y on 2026-05-01\nb/y -> c/z\n"
+  command = "run - a/x --trace --loss 40 --repeat 30 --crash 20 --seed {seed}"
+  with_tool(() => {
+    var expected = ""
+    for line in run_command(command, input).stdout.lines() {
+      has_day = line.contains(" about ") or line.words().count() == 2
+      day = if line.ends_with("a/x") { "0001-01-01" } else { "2026-05-01" }
+      expected.add(if has_day { "{line} since {day}\n" } else { "{line}\n" })
+    }
+
+    expect run_command("{command} --since 0001-01-01", input) == CommandResult { stdout: expected }
+  })
+}
+
+test "the standard is rechecked even if nothing else is, and nobody is alarmed" with scenarios {
+  expected = """
+    Rechecked 1 of 2 on record:
+       0.284s  a/std since 9999-12-31
+    Messages: 0 sent, 0 retried, 0 lost, 0 repeated
+    Crashes: 0, of which 0 interrupted a recheck
+    a announced completion at 0.284s
+
+    """
+  with_tool(() => {
+    expect run_command("run - a/std --since 9999-12-31", input: "a/std -> b/x on 9999-12-30\n")
+      == CommandResult { stdout: expected }
+  })
+}
+
+test "a bad day after --since is refused" with scenarios {
+  day = each("2026-3-1", "2100-02-29", "0000-12-31", "10000-01-01", "2026-03-01T00:00:00Z", "")
+  with_tool(() => {
+    ran = run_command("run - a/std --since {day}", input: "a/std -> b/x on 2026-05-01\n")
+    expect ran.exit_code == 2 and ran.stdout == "" and ran.stderr.contains("--since")
   })
 }
 

@@ -1,20 +1,22 @@
 // Puts a run into words: a line for each event, and a summary or a list at the end.
+import ./cluster { Cluster }
+import ./days { Day }
 import ./node { Message }
 import ./records { Instrument, Lab }
 import ./register { Register }
 import ./simulation { Event }
 
-pub fn trace_line(register: Register, now: Duration, event: Event) -> Text {
-  "{seconds(now).pad_start(9)}  {describe(register, event)}\n"
+pub fn trace_line(register: Register, now: Duration, event: Event, shows_days: Bool) -> Text {
+  "{seconds(now).pad_start(9)}  {describe(register, event, shows_days)}\n"
 }
 
-fn describe(register: Register, event: Event) -> Text {
+fn describe(register: Register, event: Event, shows_days: Bool) -> Text {
   match event {
-    :sent(message) => "sent {describe_message(register, message)}"
-    :retried(notice) => "retried {describe_message(register, :notice(notice))}"
-    :lost(message) => "lost {describe_message(register, message)}"
-    :repeated(message) => "repeated {describe_message(register, message)}"
-    :received(message) => "received {describe_message(register, message)}"
+    :sent(message) => "sent {describe_message(register, message, shows_days)}"
+    :retried(notice) => "retried {describe_message(register, :notice(notice), shows_days)}"
+    :lost(message) => "lost {describe_message(register, message, shows_days)}"
+    :repeated(message) => "repeated {describe_message(register, message, shows_days)}"
+    :received(message) => "received {describe_message(register, message, shows_days)}"
     :took_parent(notice) =>
       "{register.lab_name(notice.to)} took {register.lab_name(notice.suspect.lab)} as its parent"
     :rechecked(instrument) => "rechecked {register.full_name(instrument)}"
@@ -26,18 +28,25 @@ fn describe(register: Register, event: Event) -> Text {
   }
 }
 
-fn describe_message(register: Register, message: Message) -> Text {
-  match message {
-    :notice(notice) =>
-      "notice to {register.lab_name(notice.to)} about {register.full_name(notice.suspect)}"
-    :ack(notice) =>
-      "ack from {register.lab_name(notice.to)} about {register.full_name(notice.suspect)}"
+fn describe_message(register: Register, message: Message, shows_days: Bool) -> Text {
+  (kind, notice) = match message {
+    :notice(sent) => ("notice to", sent)
+    :ack(answered) => ("ack from", answered)
   }
+
+  suspect = describe_suspect(register, notice.suspect, notice.since, shows_days)
+  "{kind} {register.lab_name(notice.to)} about {suspect}"
+}
+
+fn describe_suspect(register: Register, suspect: Instrument, since: Day, shows_days: Bool) -> Text {
+  name = register.full_name(suspect)
+  if shows_days { "{name} since {days.format(since)}" } else { name }
 }
 
 fn seconds(time: Duration) -> Text { "{time.ms() / 1000}.{(time.ms() % 1000).zero_pad(3)}s" }
 
 pub type Summary {
+  shows_days: Bool,
   rechecks: List<(Duration, Instrument)> = [],
   announcement: (Duration, Lab)? = none,
   sent: Int = 0,
@@ -48,7 +57,7 @@ pub type Summary {
   interrupted: Int = 0,
 }
 
-pub fn Summary.new() -> Summary { Summary {} }
+pub fn Summary.new(shows_days: Bool) -> Summary { Summary { shows_days } }
 
 pub fn Summary.add(edit self, now: Duration, event: Event) {
   match event {
@@ -65,11 +74,11 @@ pub fn Summary.add(edit self, now: Duration, event: Event) {
 }
 
 // For a run that has ended.
-pub fn Summary.text(self, register: Register) -> Text {
+pub fn Summary.text(self, register: Register, cluster: Cluster) -> Text {
   (announced_at, origin) = @announcement else panic("a run ends only after completion")
   var text = "Rechecked {@rechecks.size} of {register.instrument_count()} on record:\n"
   for (time, instrument) in @rechecks {
-    text.add("{seconds(time).pad_start(9)}  {register.full_name(instrument)}\n")
+    text.add("{seconds(time).pad_start(9)}  {@row(register, cluster, instrument)}\n")
   }
 
   text.add("Messages: {@sent} sent, {@retried} retried, {@lost} lost, {@repeated} repeated\n")
@@ -80,9 +89,14 @@ pub fn Summary.text(self, register: Register) -> Text {
 
 // The rechecked instruments, by lab and then by name. Sorting whole names would put "north-east/w"
 // before "north/w".
-pub fn Summary.list(self, register: Register) -> Text {
+pub fn Summary.list(self, register: Register, cluster: Cluster) -> Text {
   var instruments = @rechecks.map(((_, instrument)) => instrument), text = ""
   instruments.sort_by(instrument => (register.lab_name(instrument.lab), register.name(instrument)))
-  for instrument in instruments { text.add("{register.full_name(instrument)}\n") }
+  for instrument in instruments { text.add("{@row(register, cluster, instrument)}\n") }
   text
+}
+
+// The day is the one that the lab ends with, since an earlier one may come after the recheck.
+fn Summary.row(self, register: Register, cluster: Cluster, instrument: Instrument) -> Text {
+  describe_suspect(register, instrument, cluster.day_of(instrument), @shows_days)
 }
