@@ -1,9 +1,11 @@
 // These tests visit every state that a small recall can reach, whatever the network does.
 import ./samples {
-  Sample, a0, a1, b0, b1, c0, c1, calibrations_among, calibrations_of, standard, trace,
+  DatedSample, Sample, a0, a1, b0, b1, c0, c1, calibrations_among, calibrations_of, dated,
+  dated_among, detour, is_warranted, standard, trace,
 }
 
 type FewPairs = List<(Sample, Sample)> where it.size <= 7
+type FewRows = List<DatedSample> where it.size <= 5
 
 fn Cluster.next_states(self) -> List<Cluster> {
   var states = List<Cluster>()
@@ -76,6 +78,10 @@ fn check_every_state(calibrations: [Calibration]) {
   var unvisited: List<Cluster> = [Cluster(3, calibrations, standard)], seen = Set<List<Text>>()
   while unvisited.pop() is some(cluster) {
     check_state(cluster, traced)
+    for message in cluster.sent {
+      if message is :notice(notice) { expect is_warranted(notice, calibrations, traced) }
+    }
+
     for next in cluster.next_states() {
       if seen.put(next.fingerprint()) { unvisited.push(next) }
     }
@@ -98,4 +104,16 @@ test "two labs that may each become the other's parent" {
 
 test "any small records" (pairs: FewPairs) {
   check_every_state(calibrations_of([(a0, b0)]) + calibrations_among(pairs))
+}
+
+test "an earlier day that may come at any time" { check_every_state(detour) }
+
+test "an earlier day that goes round a loop after the later one" {
+  check_every_state(
+    dated([(a0, b0, 2), (a0, c0, 1)]) + calibrations_of([(b0, c0), (c0, b0), (c0, a0)])
+  )
+}
+
+test "any small records with days" (rows: FewRows) {
+  check_every_state(dated([(a0, b0, 2), (a0, c0, 0)]) + dated_among(rows))
 }

@@ -1,5 +1,6 @@
 // Instruments and records that several test files use.
 import ./days { Day }
+import ./node { Notice }
 import ./records { Calibration, Instrument, Suspicion }
 
 // The letter is the lab.
@@ -37,6 +38,34 @@ pub table Sample | instrument: Instrument {
 
 pub fn calibrations_among(pairs: [(Sample, Sample)]) -> List<Calibration> {
   calibrations_of(pairs.map(((from, to)) => (from.instrument, to.instrument)))
+}
+
+// Days on both sides of the standard's. There are few, so that they often tie.
+type NearDay = Int where -1 <= it <= 4
+pub type DatedSample = (Sample, Sample, NearDay?)
+
+pub fn dated_among(rows: [DatedSample]) -> List<Calibration> {
+  rows.map(((from, to, day)) => {
+    Calibration { reference: from.instrument, instrument: to.instrument, day }
+  })
+}
+
+// b0 is suspect from day 3 by the short way, and from day 1 by the long one. Only day 1 reaches a1.
+pub const detour = dated([(a0, b0, 3), (a0, c0, 1), (c0, b0, 1), (c1, a1, 2), (b0, b1, 0)])
+  + calibrations_of([(b0, c1)])
+
+// Whether the notice's day is no earlier than the model's, and passes the recall on to its
+// receiver.
+pub fn is_warranted(
+  notice: Notice,
+  calibrations: [Calibration],
+  traced: Map<Instrument, Day>,
+) -> Bool {
+  traced.get(notice.suspect) is some(since) and since <= notice.since and calibrations.any(each => {
+    each.reference == notice.suspect
+      and each.instrument.lab == notice.to
+      and (each.day is not some(day) or notice.since <= day)
+  })
 }
 
 // A plain model of what a recall has to reach and since when, from everyone's records at once.

@@ -4,7 +4,8 @@ import ./onlookers { Benches, Outages, Parents, Retries, Traffic }
 import ./records { Calibration }
 import ./register
 import ./samples {
-  Sample, a0, a1, b0, b1, c0, c1, calibrations_among, calibrations_of, standard, trace,
+  DatedSample, Sample, a0, a1, b0, b1, c0, c1, calibrations_among, calibrations_of, dated_among,
+  detour, is_warranted, standard, trace,
 }
 
 const tangle =
@@ -34,7 +35,10 @@ fn watch(lab_count: Size, calibrations: [Calibration], faults: Faults, seed: u64
     for event in simulation.events {
       match event {
         :rechecked(instrument) => expect traced.has(instrument) and rechecked.add(instrument)
-        :sent(:notice(notice)) | :retried(notice) => unanswered.add(notice)
+        :sent(:notice(notice)) | :retried(notice) => {
+          expect is_warranted(notice, calibrations, traced)
+          unanswered.add(notice)
+        }
         :received(:ack(notice)) => unanswered.swap_remove(notice)
         :announced(lab) => {
           expect lab == a0.lab and not is_announced
@@ -45,6 +49,7 @@ fn watch(lab_count: Size, calibrations: [Calibration], faults: Faults, seed: u64
 
       if is_announced {
         expect rechecked.size == traced.size and unanswered.is_empty()
+        expect traced.all((instrument, day) => simulation.cluster.day_of(instrument) == day)
       }
     }
   }
@@ -171,4 +176,28 @@ test "the rules hold for made-up records of many labs" (seed: u64) {
   invent.write_records(plan, line => text.add(line))
   everyone = register.parse(text)
   _ = watch(everyone.lab_count(), everyone.calibrations, Faults { delay: 3s }, seed)
+}
+
+test "the rules hold for any records with days and any faults" (
+  rows: List<DatedSample>,
+  loss: Percent,
+  repeat: Percent,
+  crash: Percent,
+  delay_ms: u16,
+  seed: u64,
+) {
+  faults = Faults { loss, repeat, crash, delay: Duration.from_ms(delay_ms) }
+  _ = watch(3, dated_among(rows), faults, seed)
+}
+
+test "completion waits for an earlier day that comes after a lab has acknowledged its parent" {
+  finished = Event.sent(:ack(Notice { suspect: a0, since: 0, to: 1 }))
+  resumed = Event.took_parent(Notice { suspect: c0, since: 1, to: 1 })
+  var late_count = 0
+  for seed in 0..200 {
+    history = watch(3, detour, Faults { loss: 50, repeat: 30, crash: 20 }, u64(seed))
+    if history.find(finished) is some(at) and history[at..].has(resumed) { late_count += 1 }
+  }
+
+  expect late_count > 0
 }
