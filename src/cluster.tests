@@ -1,7 +1,7 @@
 // These tests visit every state that a small recall can reach, whatever the network does.
 import ./samples {
   DatedSample, Sample, a0, a1, b0, b1, c0, c1, calibrations_among, calibrations_of, dated,
-  dated_among, detour, is_warranted, standard, trace,
+  dated_among, detour, from, is_warranted, standard, trace,
 }
 
 type FewPairs = List<(Sample, Sample)> where it.size <= 7
@@ -21,7 +21,9 @@ fn Cluster.next_states(self) -> List<Cluster> {
     states.push(next)
   }
 
-  for suspicion in @nodes.flat_map(node => node.backlog.list()) {
+  for suspicion in @nodes.flat_map(
+    node => node.backlog.days.map((instrument, day) => from(day, instrument))
+  ) {
     var next = self
     _ = next.pass_on_earlier_day(suspicion)
     states.push(next)
@@ -38,7 +40,7 @@ fn Cluster.fingerprint(self) -> List<Text> {
     facts.push("{node.lab} {node.role} {node.has_announced}")
     facts += node.heard.map((instrument, day) => "{node.lab} heard {instrument} {day}")
     facts += node.waiting.map((instrument, day) => "waiting {instrument} {day}")
-    facts += node.backlog.list().map(suspicion => "backlog {suspicion}")
+    facts += node.backlog.days.map((instrument, day) => "backlog {instrument} {day}")
     facts += node.unanswered.map(notice => "unanswered {notice}")
   }
 

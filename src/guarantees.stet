@@ -138,7 +138,7 @@ pub proof fn is_never_stuck(cluster: Cluster) {
 // No step raises this, and each of the steps that `can_progress_at` offers lowers it, as `deliver`,
 // `finish_recheck` and `pass_on_earlier_day` claim.
 pub spec fn Cluster.work_left(self) -> Int {
-  Int(not is_passed_on(@standard, @nodes[@standard.instrument.lab]))
+  Int(not @has_passed_on(@standard))
     + total_work_left(@calibrations, possible_days(@calibrations, @standard), @nodes)
 }
 

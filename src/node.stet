@@ -145,9 +145,7 @@ fn Node.receive_ack(edit self, notice: Notice) -> List<Message> {
 }
 
 fn Node.pass_on(edit self, suspicion: Suspicion) -> List<Message> {
-  known = @rechecked.get(suspicion.instrument)
-  if not is_news(suspicion.since, known) { return [] }
-  found = @records.look_up(suspicion, known)
+  found = @records.look_up(suspicion, known: @rechecked.get(suspicion.instrument))
   @rechecked[suspicion.instrument] = suspicion.since
   @recall_own_instruments(found)
   @notify_customers(suspicion, found)

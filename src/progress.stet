@@ -6,10 +6,6 @@ spec fn possible_days(calibrations: [Calibration], standard: Suspicion) -> [Day]
   [standard.since] + calibrations.filter_map(each => each.day)
 }
 
-spec fn is_passed_on(suspicion: Suspicion, node: Node) -> Bool {
-  covers(node.rechecked, suspicion) and not node.has_to_pass_on(suspicion)
-}
-
 // For each day, a calibration calls for three things at most: its instrument is recalled, that's
 // passed on, and the notice about its reference is answered. Counting those that a recall never
 // needs does no harm.
@@ -21,7 +17,7 @@ spec fn work_left_for(link: Calibration, since: Day, nodes: [Node]) -> Int {
   suspicion = Suspicion { since, instrument: link.instrument }
   notice = Notice { suspect: link.reference, since, to: link.instrument.lab }
   Int(not customer.has_recalled(suspicion))
-    + Int(not is_passed_on(suspicion, customer))
+    + Int(not covers(customer.rechecked, suspicion))
     + Int(not covers(supplier.rechecked, notice.suspicion()) or supplier.unanswered.has(notice))
 }
 

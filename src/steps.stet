@@ -31,9 +31,9 @@ pub spec fn Node.is_consistent(self) -> Bool {
     and (every instrument: Instrument {
       if @waiting.has(instrument) { instrument.lab == @lab and not @rechecked.has(instrument) }
     })
-    and (every each: Suspicion {
-      if @backlog.has(each) {
-        each.instrument.lab == @lab and @rechecked.has(each.instrument)
+    and (every instrument: Instrument {
+      if @backlog.days.get(instrument) is some(since) {
+        instrument.lab == @lab and @rechecked.get(instrument) is some(known) and since < known
       }
     })
     and (every notice in @unanswered { notice.suspect.lab == @lab })
@@ -44,7 +44,7 @@ pub spec fn Node.is_consistent(self) -> Bool {
 
 // The lab knows of this suspicion, or of an earlier day for its instrument.
 pub spec fn Node.has_recalled(self, suspicion: Suspicion) -> Bool {
-  covers(@waiting, suspicion) or covers(@rechecked, suspicion) or @backlog.has(suspicion)
+  covers(@waiting, suspicion) or covers(@rechecked, suspicion) or covers(@backlog.days, suspicion)
 }
 
 // The lab has still to pass this on, after a recheck or without one.
@@ -128,7 +128,6 @@ pub spec fn is_passing_step(before: Node, done: Suspicion, after: Node, sends: [
     and identical(after.records, before.records)
     and identical(after.heard, before.heard)
     and before.has_to_pass_on(done)
-    and not after.has_to_pass_on(done)
     and takes_in(before.rechecked, done, after.rechecked)
     and recalls_from(before, done, after)
     and notifies_customers(before, done, after, sends)
@@ -164,11 +163,9 @@ spec fn recalls(before: Node, found: [Suspicion], after: Node) -> Bool {
       and (if lists(after.waiting, each) and not lists(before.waiting, each) {
         is_found and not after.rechecked.has(each.instrument)
       })
-      and after.backlog.has(each)
-        == (before.backlog.has(each)
-          or (is_found
-            and after.rechecked.has(each.instrument)
-            and not covers(after.rechecked, each)))
+      and (if after.backlog.has(each) and not before.backlog.has(each) {
+        is_found and after.rechecked.has(each.instrument) and not covers(after.rechecked, each)
+      })
   }
 }
 
