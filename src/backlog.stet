@@ -28,10 +28,12 @@ pub fn Backlog.is_empty(self) -> Bool { @days.is_empty() }
 pub fn Backlog.earliest(self) -> Suspicion? {
   claim if result is some(found) { @has(found) } else { @is_empty() }
 
+  prove every instrument, since in @days { @by_day.has(Suspicion { since, instrument }) }
   @by_day.first()?.key
 }
 
 pub fn Backlog.add(edit self, suspicion: Suspicion) {
+  claim not @is_empty()
   claim every each: Instrument {
     if each == suspicion.instrument {
       @days.get(each) == min(suspicion.since, (old @days).get(each) else suspicion.since)

@@ -4,7 +4,7 @@
 // every fault: a lost message is never delivered, a delayed one is delivered late, a repeated one
 // is delivered again, and a lab that has crashed takes no steps until it restarts.
 import ./days { Day }
-import ./node { Message, Node, Notice, covers, is_passing_step, is_receive_step, lists }
+import ./node { Message, Node, Notice, Suspects, covers, is_passing_step, is_receive_step, lists }
 import ./records { Calibration, Instrument, Lab, Records, Suspicion }
 
 part guarantees, invariants, progress, reach
@@ -102,6 +102,7 @@ pub fn Cluster.deliver(edit self, message: Message) -> List<Message> {
   proof receiving_is_honest(old @nodes[lab], message, @nodes[lab], @sent, messages, @nodes.size)
   proof receiving_adds_no_work(@calibrations, @standard, old @nodes, message, @nodes[lab], messages)
   @sent.extend(messages)
+  proof parents_still_come_first(old @nodes, old @sent, old @ranks, @nodes[lab], @sent)
   proof messages_still_agree(old @nodes, old @sent, @nodes[lab], messages, @sent)
   messages
 }
@@ -113,13 +114,14 @@ pub fn Cluster.finish_recheck(edit self, instrument: Instrument) -> List<Message
   claim @work_left() < (old self).work_left()
 
   lab = instrument.lab
-  spec done = Suspicion { since: @nodes[lab].waiting[instrument], instrument }
   messages = @nodes[lab].finish_recheck(instrument)
+  spec done = Suspicion { since: (old @nodes)[lab].waiting[instrument], instrument }
   proof suspicion_spreads(@calibrations, @standard, done)
   proof passing_is_honest(old @nodes[lab], done, @nodes[lab], @sent, messages, @nodes.size)
   proof passing_does_work(@calibrations, @standard, old @nodes, done, @nodes[lab], messages)
   @rechecks.push(instrument)
   @sent.extend(messages)
+  proof still_has_notified(old @nodes[lab], old @sent, done, @nodes[lab], messages, @sent)
   proof messages_still_agree(old @nodes, old @sent, @nodes[lab], messages, @sent)
   messages
 }
@@ -136,6 +138,7 @@ pub fn Cluster.pass_on_earlier_day(edit self, suspicion: Suspicion) -> List<Mess
   proof passing_is_honest(old @nodes[lab], suspicion, @nodes[lab], @sent, messages, @nodes.size)
   proof passing_does_work(@calibrations, @standard, old @nodes, suspicion, @nodes[lab], messages)
   @sent.extend(messages)
+  proof still_has_notified(old @nodes[lab], old @sent, suspicion, @nodes[lab], messages, @sent)
   proof messages_still_agree(old @nodes, old @sent, @nodes[lab], messages, @sent)
   messages
 }

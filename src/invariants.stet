@@ -148,6 +148,34 @@ proof fn messages_still_agree(
   claim messages_agree(nodes.with_item_at(after.lab, after), sent_after)
 }
 
+// Only an idle lab takes a parent. It's nobody's parent itself, so it can rank after all the
+// others.
+proof fn parents_still_come_first(
+  nodes: [Node],
+  sent: Set<Message>,
+  ranks: Ranks,
+  after: Node,
+  sent_after: Set<Message>,
+) {
+  spec lab = after.lab
+
+  require parents_come_first(nodes, sent, ranks), lab < nodes.size
+  require messages_agree(nodes, sent), are_consistent(nodes)
+  require every message: Message {
+    if sent.has(message) { sent_after.has(message) }
+  }
+
+  require if after.role is :working_for(notice) and after.role != nodes[lab].role {
+    nodes[lab].role is :idle
+      and sent.has(:notice(notice))
+      and notice.suspect.lab < nodes.size
+      and notice.suspect.lab != lab
+  }
+
+  spec ranks_after = if nodes[lab].role is :idle { ranks.with_latest(lab) } else { ranks }
+  claim parents_come_first(nodes.with_item_at(lab, after), sent_after, ranks_after)
+}
+
 // A working lab's parent is working too, and so on up to the origin.
 proof fn origin_waits_for(cluster: Cluster, lab: Int) {
   require 0 <= lab < cluster.nodes.size

@@ -107,6 +107,10 @@ pub fn Node.finish_recheck(edit self, instrument: Instrument) -> List<Message> {
   since = @waiting[instrument]
   @waiting.swap_remove(instrument)
   notices = @pass_on(Suspicion { since, instrument })
+  prove if (old self).is_consistent() { @has_followed(@rechecked) } by {
+    news_is_enough(old self, old @rechecked, done, self, @rechecked)
+  }
+
   notices + @report_if_finished()
 }
 
@@ -118,12 +122,19 @@ pub fn Node.pass_on_earlier_day(edit self, suspicion: Suspicion) -> List<Message
 
   @backlog.remove(suspicion)
   notices = @pass_on(suspicion)
+  prove if (old self).is_consistent() { @has_followed(@rechecked) } by {
+    news_is_enough(old self, old @rechecked, suspicion, self, @rechecked)
+  }
+
   notices + @report_if_finished()
 }
 
 fn is_news(day: Day, known: Day?) -> Bool { known is not some(since) or day < since }
 
 fn Node.receive_notice(edit self, notice: Notice) -> List<Message> {
+  proved require notice.to == @lab
+  claim if (old self).is_consistent() { is_notice_step(old self, notice, self, result) }
+
   // A repeat would find nothing new, and a lab with a long queue gets thousands of them.
   known = @heard.get(notice.suspect)
   if is_news(notice.since, known) {
@@ -133,6 +144,9 @@ fn Node.receive_notice(edit self, notice: Notice) -> List<Message> {
   }
 
   if @role is :idle and @has_work() { @role = :working_for(notice) }
+  prove if (old self).is_consistent() { @has_followed(@heard) } by {
+    news_is_enough(old self, old @heard, notice.suspicion(), self, @heard)
+  }
 
   // Any other notice is acknowledged at once, even if it brought work. The parent waits for that
   // work, and if this sender waited too, labs in a loop would wait for each other forever.
@@ -145,6 +159,25 @@ fn Node.receive_ack(edit self, notice: Notice) -> List<Message> {
 }
 
 fn Node.pass_on(edit self, suspicion: Suspicion) -> List<Message> {
+  claim identical(self, Node {
+    ..old self,
+    waiting: @waiting,
+    rechecked: @rechecked,
+    backlog: @backlog,
+    unanswered: @unanswered,
+  })
+
+  claim takes_in(old @rechecked, suspicion, @rechecked)
+  claim recalls_from(old self, suspicion, self)
+  claim @has_recalled_news(suspicion, (old @rechecked).get(suspicion.instrument))
+  claim notifies_customers(old self, suspicion, self, result)
+  claim every message in result { message is :notice(_) }
+  claim if (old self).has_only_news_queued()
+      and not (old @waiting).has(suspicion.instrument)
+      and not (old @backlog).days.has(suspicion.instrument) {
+    @has_only_news_queued()
+  }
+
   found = @records.look_up(suspicion, known: @rechecked.get(suspicion.instrument))
   @rechecked[suspicion.instrument] = suspicion.since
   @recall_own_instruments(found)
@@ -154,9 +187,13 @@ fn Node.pass_on(edit self, suspicion: Suspicion) -> List<Message> {
 fn Node.recall_own_instruments(edit self, found: [Suspicion]) {
   claim identical(self, Node { ..old self, waiting: @waiting, backlog: @backlog })
   claim recalls(old self, found, self)
+  claim if (old self).has_own_work() { @has_own_work() }
+  claim if (old self).has_only_news_queued() { @has_only_news_queued() }
 
   for at, suspicion in found {
     invariant recalls(old self, found[..at], self)
+    invariant if (old self).has_own_work() { @has_own_work() }
+    invariant if (old self).has_only_news_queued() { @has_only_news_queued() }
 
     Suspicion { since, instrument } = suspicion
     if instrument.lab != @lab { continue }

@@ -40,6 +40,52 @@ spec fn awaits_only_customers(node: Node) -> Bool {
   }
 }
 
+proof fn counts_days(calibrations: [Calibration], standard: Suspicion) {
+  claim possible_days(calibrations, standard).size
+    == 1 + calibrations.count(each => each.day is not none)
+
+  if calibrations.size > 0 { counts_days(calibrations[..calibrations.size - 1], standard) }
+}
+
+proof fn chain_has_possible_day(
+  calibrations: [Calibration],
+  standard: Suspicion,
+  suspicion: Suspicion,
+  links: Int,
+) {
+  require traces_within(calibrations, standard, suspicion, links)
+  claim possible_days(calibrations, standard).has(suspicion.since)
+  claim suspicion == standard
+    or any link in calibrations { link.instrument == suspicion.instrument }
+  decreases max(links, 0)
+
+  if suspicion != standard {
+    prove every from: Suspicion {
+      if traces_within(calibrations, standard, from, links - 1) {
+        possible_days(calibrations, standard).has(from.since)
+      }
+    } by {
+      chain_has_possible_day(calibrations, standard, from, links - 1)
+    }
+  }
+}
+
+// The count has a place for whatever a recall can reach.
+proof fn is_counted(calibrations: [Calibration], standard: Suspicion, suspicion: Suspicion) {
+  require traces_back(calibrations, standard, suspicion)
+
+  spec has_place = possible_days(calibrations, standard).has(suspicion.since)
+    and (suspicion == standard
+      or any link in calibrations { link.instrument == suspicion.instrument })
+  claim has_place
+
+  prove every chain: Chain {
+    if traces_within(calibrations, standard, suspicion, chain.links) { has_place }
+  } by {
+    chain_has_possible_day(calibrations, standard, suspicion, chain.links)
+  }
+}
+
 proof fn total_is_limited(calibrations: [Calibration], days: [Day], nodes: [Node]) {
   claim 0 <= total_work_left(calibrations, days, nodes) <= 3 * calibrations.size * days.size
 
@@ -85,6 +131,12 @@ proof fn total_falls(calibrations: [Calibration], days: [Day], before: [Node], a
   }
 }
 
+// A calibration between the two instruments, if any passes the one suspicion on as the other.
+spec fn link_between(calibrations: [Calibration], from: Suspicion, to: Suspicion) -> Calibration {
+  undated = Calibration { reference: from.instrument, instrument: to.instrument }
+  if calibrations.has(undated) { undated } else { Calibration { ..undated, day: to.since } }
+}
+
 proof fn receiving_adds_no_work(
   calibrations: [Calibration],
   standard: Suspicion,
@@ -111,7 +163,33 @@ proof fn receiving_adds_no_work(
     sends == [:ack(notice)] or work_after < work_before
   }
 
-  total_falls(calibrations, days, nodes, nodes.with_item_at(lab, after))
+  // No calibration's count rises for any day, so it's enough to name one whose count falls.
+  next = nodes.with_item_at(lab, after)
+  total_falls(calibrations, days, nodes, next)
+  is_counted(calibrations, standard, message.subject().suspicion())
+  match message {
+    :ack(notice) => if nodes[lab].unanswered.has(notice) {
+      prove every to: Suspicion {
+        if to.instrument.lab == notice.to and nodes[lab].records.lead(notice.suspicion(), to) {
+          work_after < work_before
+        }
+      } by {
+        link = link_between(calibrations, notice.suspicion(), to)
+        prove calibrations.has(link)
+        prove work_left_for(link, notice.since, next) < work_left_for(link, notice.since, nodes)
+      }
+    }
+    :notice(notice) => if after.role != nodes[lab].role {
+      queue = if after.waiting.is_empty() { after.backlog.days } else { after.waiting }
+      to = Suspicion { since: queue.value_at(0), instrument: queue.key_at(0) }
+      prove after.has_to_pass_on(to) and not nodes[lab].has_recalled(to)
+      prove nodes[lab].is_affected(to, notice.suspicion())
+      link = link_between(calibrations, notice.suspicion(), to)
+      prove calibrations.has(link)
+      prove days.has(to.since)
+      prove work_left_for(link, to.since, next) < work_left_for(link, to.since, nodes)
+    }
+  }
 }
 
 proof fn passing_does_work(
@@ -133,5 +211,12 @@ proof fn passing_does_work(
   claim work_after <= work_before
   claim done == standard or work_after < work_before
 
-  total_falls(calibrations, days, nodes, nodes.with_item_at(lab, after))
+  next = nodes.with_item_at(lab, after)
+  total_falls(calibrations, days, nodes, next)
+  is_counted(calibrations, standard, done)
+  prove every link in calibrations {
+    if link.instrument == done.instrument { work_after < work_before }
+  } by {
+    prove work_left_for(link, done.since, next) < work_left_for(link, done.since, nodes)
+  }
 }

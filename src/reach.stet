@@ -43,12 +43,51 @@ spec fn has_notified(node: Node, sent: Set<Message>) -> Bool {
       if lists(node.rechecked, from)
           and node.records.lead(from, to)
           and to.instrument.lab != node.lab {
-        any notice: Notice {
-          sent.has(:notice(notice))
-            and notice.to == to.instrument.lab
-            and node.records.lead(notice.suspicion(), to)
-        }
+        is_told(node.records, sent, to)
       }
+    }
+  }
+}
+
+spec fn is_told(share: Records, sent: Set<Message>, to: Suspicion) -> Bool {
+  any notice: Notice { sent.has(:notice(notice)) and tells(share, notice, to) }
+}
+
+spec fn tells(share: Records, notice: Notice, to: Suspicion) -> Bool {
+  notice.to == to.instrument.lab and share.lead(notice.suspicion(), to)
+}
+
+proof fn still_has_notified(
+  before: Node,
+  sent: Set<Message>,
+  done: Suspicion,
+  after: Node,
+  sends: [Message],
+  sent_after: Set<Message>,
+) {
+  require has_notified(before, sent), is_passing_step(before, done, after, sends)
+  require every notice: Notice {
+    if sent.has(:notice(notice)) or after.unanswered.has(notice) { sent_after.has(:notice(notice)) }
+  }
+
+  claim has_notified(after, sent_after)
+
+  // What's new has a new notice, and the rest had one for a later day.
+  known = before.rechecked.get(done.instrument)
+  prove every to: Suspicion {
+    if not covers(before.rechecked, done)
+        and before.records.lead(done, to)
+        and to.instrument.lab != before.lab {
+      is_told(before.records, sent_after, to)
+    }
+  } by {
+    if before.records.newly_lead(done, known, to) {
+      notice = Notice { suspect: done.instrument, since: done.since, to: to.instrument.lab }
+      prove after.unanswered.has(notice)
+      prove sent_after.has(:notice(notice)) and tells(before.records, notice, to)
+    } else if known is some(since) {
+      prove lists(before.rechecked, Suspicion { ..done, since })
+      prove is_told(before.records, sent, to)
     }
   }
 }
@@ -85,6 +124,21 @@ spec fn Cluster.has_passed_on(self, suspicion: Suspicion) -> Bool {
   lab < @nodes.size and covers(@nodes[lab].rechecked, suspicion)
 }
 
+// What a calibration that leads to `to` leads to from `earlier`: the same if it's dated.
+spec fn moved_up(share: Records, earlier: Suspicion, to: Suspicion) -> Suspicion {
+  if share.lead(earlier, to) { to } else { Suspicion { ..to, since: earlier.since } }
+}
+
+// An earlier day leads to every instrument that a later one does, and no later.
+proof fn earlier_day_is_enough(node: Node, suspects: Suspects, from: Suspicion, to: Suspicion) {
+  require node.has_followed(suspects), covers(suspects, from), node.is_affected(to, from)
+  claim node.has_recalled(to)
+
+  earlier = Suspicion { ..from, since: suspects[from.instrument] }
+  prove lists(suspects, earlier) and node.is_affected(moved_up(node.records, earlier, to), earlier)
+  prove node.has_recalled(moved_up(node.records, earlier, to))
+}
+
 // After completion, every notice has been acted on and nothing is waiting.
 proof fn link_is_rechecked(cluster: Cluster, from: Suspicion, to: Suspicion) {
   require cluster.is_announced(),
@@ -93,6 +147,25 @@ proof fn link_is_rechecked(cluster: Cluster, from: Suspicion, to: Suspicion) {
   claim cluster.has_passed_on(to)
 
   is_never_announced_early(cluster)
+  supplier = cluster.nodes[from.instrument.lab]
+  customer = cluster.nodes[to.instrument.lab]
+  prove supplier.records.lead(from, to)
+  if to.instrument.lab == from.instrument.lab {
+    earlier_day_is_enough(supplier, supplier.rechecked, from, to)
+  } else {
+    earlier = Suspicion { ..from, since: supplier.rechecked[from.instrument] }
+    told = moved_up(supplier.records, earlier, to)
+    prove lists(supplier.rechecked, earlier) and supplier.records.lead(earlier, told)
+    prove is_told(supplier.records, cluster.sent, told)
+    prove every notice: Notice {
+      if cluster.sent.has(:notice(notice)) and tells(supplier.records, notice, told) {
+        customer.has_recalled(told)
+      }
+    } by {
+      prove passes_on(cluster.calibrations, notice.suspicion(), told)
+      earlier_day_is_enough(customer, customer.heard, notice.suspicion(), told)
+    }
+  }
 }
 
 proof fn chain_is_rechecked(cluster: Cluster, suspicion: Suspicion, links: Int) {

@@ -21,7 +21,7 @@ pub type Records {
   undated: Map<Instrument, List<Instrument>> = Map(),
   dated: Map<Instrument, List<Suspicion>> = Map(),
 }
-  claim every reference: Instrument { is_in_order_of_days(@dated_from(reference)) }
+  claim every _, suspicions in @dated { is_in_order_of_days(suspicions) }
 
 spec fn is_in_order_of_days(suspicions: [Suspicion]) -> Bool {
   every later in 0..suspicions.size {
@@ -101,8 +101,26 @@ fn Records.file(edit self, calibration: Calibration) {
 
   Calibration { reference, instrument, day } = calibration
   match day {
-    some(since) => @dated.get_or_insert(reference, []).push(Suspicion { since, instrument })
+    some(since) => {
+      proof stays_in_order(@dated_from(reference), Suspicion { since, instrument })
+      @dated.get_or_insert(reference, []).push(Suspicion { since, instrument })
+    }
     none => @undated.get_or_insert(reference, []).push(instrument)
+  }
+}
+
+proof fn stays_in_order(filed: [Suspicion], next: Suspicion) {
+  require is_in_order_of_days(filed), every each in filed { each.since <= next.since }
+  claim is_in_order_of_days(filed + [next])
+}
+
+proof fn has_nothing_later(share: Records, done: [Calibration], lab: Int, next: Calibration) {
+  require share.are_share_of(done, lab)
+  require every each in done { (each.day else first_day) <= (next.day else first_day) }
+  claim every filed in share.dated_from(next.reference) {
+    filed.since <= (next.day else first_day)
+  } by {
+    prove done.has(Calibration { ..next, instrument: filed.instrument, day: filed.since })
   }
 }
 
@@ -121,6 +139,8 @@ pub fn share_out(calibrations: [Calibration], lab_count: Size) -> List<Records> 
     invariant every lab in 0..lab_count { shares[lab].are_share_of(by_day[..at], lab) }
 
     (supplier, customer) = (calibration.reference.lab, calibration.instrument.lab)
+    proof has_nothing_later(shares[supplier], by_day[..at], supplier, calibration)
+    proof has_nothing_later(shares[customer], by_day[..at], customer, calibration)
     shares[supplier].file(calibration)
     if customer != supplier { shares[customer].file(calibration) }
   }

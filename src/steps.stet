@@ -28,18 +28,23 @@ pub spec fn lists(suspects: Suspects, suspicion: Suspicion) -> Bool {
 // What holds of a node between calls.
 pub spec fn Node.is_consistent(self) -> Bool {
   (@role is :idle) == (not @has_work())
-    and (every instrument: Instrument {
-      if @waiting.has(instrument) { instrument.lab == @lab and not @rechecked.has(instrument) }
-    })
-    and (every instrument: Instrument {
-      if @backlog.days.get(instrument) is some(since) {
-        instrument.lab == @lab and @rechecked.get(instrument) is some(known) and since < known
-      }
-    })
+    and @has_only_news_queued()
     and (every notice in @unanswered { notice.suspect.lab == @lab })
     and @has_followed(@heard)
     and @has_followed(@rechecked)
     and (if @role is :working_for(notice) { notice.to == @lab and @has_acted_on(notice) })
+}
+
+// A lab queues only its own instruments: for a first recheck, or with a day that's earlier.
+spec fn Node.has_only_news_queued(self) -> Bool {
+  (every instrument: Instrument {
+    if @waiting.has(instrument) { instrument.lab == @lab and not @rechecked.has(instrument) }
+  })
+    and every instrument: Instrument {
+      if @backlog.days.get(instrument) is some(since) {
+        instrument.lab == @lab and @rechecked.get(instrument) is some(known) and since < known
+      }
+    }
 }
 
 // The lab knows of this suspicion, or of an earlier day for its instrument.
@@ -56,7 +61,7 @@ pub spec fn Node.has_to_pass_on(self, suspicion: Suspicion) -> Bool {
 pub spec fn Node.has_own_work(self) -> Bool { not @waiting.is_empty() or not @backlog.is_empty() }
 
 // The lab has recalled each of its own instruments that these suspects lead to.
-spec fn Node.has_followed(self, suspects: Suspects) -> Bool {
+pub spec fn Node.has_followed(self, suspects: Suspects) -> Bool {
   every from: Suspicion {
     every to: Suspicion {
       if lists(suspects, from) and @is_affected(to, from) { @has_recalled(to) }
@@ -145,12 +150,12 @@ spec fn takes_in(before: Suspects, suspicion: Suspicion, after: Suspects) -> Boo
   }
 }
 
-// Nothing is forgotten, and any new work is news that `from` leads to.
+// Nothing is forgotten, and `from` leads to any new work.
 spec fn recalls_from(before: Node, from: Suspicion, after: Node) -> Bool {
   every each: Suspicion {
     (if before.has_recalled(each) { after.has_recalled(each) })
       and (if after.has_to_pass_on(each) and not before.has_to_pass_on(each) {
-        before.is_affected(each, from) and not covers(after.rechecked, each)
+        before.is_affected(each, from)
       })
   }
 }
@@ -160,12 +165,14 @@ spec fn recalls(before: Node, found: [Suspicion], after: Node) -> Bool {
   every each: Suspicion {
     is_found = found.has(each) and each.instrument.lab == before.lab
     (if before.has_recalled(each) or is_found { after.has_recalled(each) })
-      and (if lists(after.waiting, each) and not lists(before.waiting, each) {
-        is_found and not after.rechecked.has(each.instrument)
-      })
-      and (if after.backlog.has(each) and not before.backlog.has(each) {
-        is_found and after.rechecked.has(each.instrument) and not covers(after.rechecked, each)
-      })
+      and (if after.has_to_pass_on(each) and not before.has_to_pass_on(each) { is_found })
+  }
+}
+
+// The lab has recalled all of its own that `from` leads to, and that `known` didn't.
+spec fn Node.has_recalled_news(self, from: Suspicion, known: Day?) -> Bool {
+  every to: Suspicion {
+    if to.instrument.lab == @lab and @records.newly_lead(from, known, to) { @has_recalled(to) }
   }
 }
 
@@ -211,4 +218,29 @@ spec fn reports_if_finished(before: Node, after: Node, sends: [Message]) -> Bool
     and every notice: Notice {
       sends.has(:ack(notice)) == (is_finished and before.role == :working_for(notice))
     }
+}
+
+// It's enough to recall what's new, since the later day has already led to the rest.
+proof fn news_is_enough(
+  before: Node,
+  known: Suspects,
+  from: Suspicion,
+  after: Node,
+  now_known: Suspects,
+) {
+  require after.lab == before.lab, identical(after.records, before.records)
+  require before.has_followed(known), takes_in(known, from, now_known)
+  require every each: Suspicion {
+    if before.has_recalled(each) { after.has_recalled(each) }
+  }
+
+  require covers(known, from) or after.has_recalled_news(from, known.get(from.instrument))
+  claim after.has_followed(now_known)
+
+  if known.get(from.instrument) is some(since) {
+    later = Suspicion { since, instrument: from.instrument }
+    prove every to: Suspicion {
+      if before.is_affected(to, later) { before.has_recalled(to) }
+    }
+  }
 }
