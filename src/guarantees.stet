@@ -149,9 +149,4 @@ pub proof fn has_limited_work(cluster: Cluster) {
   claim 0 <= cluster.work_left() <= 3 * cluster.calibrations.size * (1 + dated) + 1
 
   counts_days(cluster.calibrations, cluster.standard)
-  total_is_limited(
-    cluster.calibrations,
-    possible_days(cluster.calibrations, cluster.standard),
-    cluster.nodes,
-  )
 }

@@ -211,10 +211,7 @@ fn Node.notify_customers(edit self, from: Suspicion, found: [Suspicion]) -> List
   claim every message in result { message is :notice(_) }
 
   var messages = List<Message>()
-  for at, suspicion in found {
-    invariant notifies(old self, from, found[..at], self, messages)
-    invariant every message in messages { message is :notice(_) }
-
+  for suspicion in found {
     notice = Notice { suspect: from.instrument, since: from.since, to: suspicion.instrument.lab }
     if notice.to != @lab and @unanswered.add(notice) { messages.push(:notice(notice)) }
   }

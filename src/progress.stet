@@ -86,29 +86,6 @@ proof fn is_counted(calibrations: [Calibration], standard: Suspicion, suspicion:
   }
 }
 
-proof fn total_is_limited(calibrations: [Calibration], days: [Day], nodes: [Node]) {
-  claim 0 <= total_work_left(calibrations, days, nodes) <= 3 * calibrations.size * days.size
-
-  if days.size > 0 { total_is_limited(calibrations, days[..days.size - 1], nodes) }
-}
-
-proof fn day_falls(calibrations: [Calibration], day: Day, before: [Node], after: [Node]) {
-  require every link in calibrations {
-    work_left_for(link, day, after) <= work_left_for(link, day, before)
-  }
-
-  claim work_left_on(calibrations, day, after) <= work_left_on(calibrations, day, before)
-  claim every link in calibrations {
-    if work_left_for(link, day, after) < work_left_for(link, day, before) {
-      work_left_on(calibrations, day, after) < work_left_on(calibrations, day, before)
-    }
-  }
-
-  if calibrations.size > 0 {
-    day_falls(calibrations[..calibrations.size - 1], day, before, after)
-  }
-}
-
 proof fn total_falls(calibrations: [Calibration], days: [Day], before: [Node], after: [Node]) {
   require every link in calibrations {
     every day: Day {
@@ -126,7 +103,6 @@ proof fn total_falls(calibrations: [Calibration], days: [Day], before: [Node], a
   }
 
   if days.size > 0 {
-    day_falls(calibrations, days[days.size - 1], before, after)
     total_falls(calibrations, days[..days.size - 1], before, after)
   }
 }

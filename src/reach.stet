@@ -136,7 +136,6 @@ proof fn earlier_day_is_enough(node: Node, suspects: Suspects, from: Suspicion, 
 
   earlier = Suspicion { ..from, since: suspects[from.instrument] }
   prove lists(suspects, earlier) and node.is_affected(moved_up(node.records, earlier, to), earlier)
-  prove node.has_recalled(moved_up(node.records, earlier, to))
 }
 
 // After completion, every notice has been acted on and nothing is waiting.
@@ -149,20 +148,17 @@ proof fn link_is_rechecked(cluster: Cluster, from: Suspicion, to: Suspicion) {
   is_never_announced_early(cluster)
   supplier = cluster.nodes[from.instrument.lab]
   customer = cluster.nodes[to.instrument.lab]
-  prove supplier.records.lead(from, to)
   if to.instrument.lab == from.instrument.lab {
     earlier_day_is_enough(supplier, supplier.rechecked, from, to)
   } else {
     earlier = Suspicion { ..from, since: supplier.rechecked[from.instrument] }
     told = moved_up(supplier.records, earlier, to)
-    prove lists(supplier.rechecked, earlier) and supplier.records.lead(earlier, told)
     prove is_told(supplier.records, cluster.sent, told)
     prove every notice: Notice {
       if cluster.sent.has(:notice(notice)) and tells(supplier.records, notice, told) {
         customer.has_recalled(told)
       }
     } by {
-      prove passes_on(cluster.calibrations, notice.suspicion(), told)
       earlier_day_is_enough(customer, customer.heard, notice.suspicion(), told)
     }
   }

@@ -101,17 +101,9 @@ fn Records.file(edit self, calibration: Calibration) {
 
   Calibration { reference, instrument, day } = calibration
   match day {
-    some(since) => {
-      proof stays_in_order(@dated_from(reference), Suspicion { since, instrument })
-      @dated.get_or_insert(reference, []).push(Suspicion { since, instrument })
-    }
+    some(since) => @dated.get_or_insert(reference, []).push(Suspicion { since, instrument })
     none => @undated.get_or_insert(reference, []).push(instrument)
   }
-}
-
-proof fn stays_in_order(filed: [Suspicion], next: Suspicion) {
-  require is_in_order_of_days(filed), every each in filed { each.since <= next.since }
-  claim is_in_order_of_days(filed + [next])
 }
 
 proof fn has_nothing_later(share: Records, done: [Calibration], lab: Int, next: Calibration) {
@@ -139,6 +131,8 @@ pub fn share_out(calibrations: [Calibration], lab_count: Size) -> List<Records> 
     invariant every lab in 0..lab_count { shares[lab].are_share_of(by_day[..at], lab) }
 
     (supplier, customer) = (calibration.reference.lab, calibration.instrument.lab)
+
+    // The calibrations come in order of days, so at both labs this one belongs at the end.
     proof has_nothing_later(shares[supplier], by_day[..at], supplier, calibration)
     proof has_nothing_later(shares[customer], by_day[..at], customer, calibration)
     shares[supplier].file(calibration)

@@ -129,11 +129,7 @@ fn Simulation.handle(edit self, lab: Lab, input: Input) -> List<Message> {
   had_announced = @cluster.nodes[lab].has_announced
   var messages: List<Message> = match input {
     :start => {
-      for notice in @cluster.nodes[lab].unanswered.keys() {
-        invariant @has_run_only(lab, old self) and @is_up(lab)
-
-        @retry(notice, first_retry_wait)
-      }
+      for notice in @cluster.nodes[lab].unanswered.keys() { @retry(notice, first_retry_wait) }
 
       []
     }

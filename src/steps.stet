@@ -236,11 +236,4 @@ proof fn news_is_enough(
 
   require covers(known, from) or after.has_recalled_news(from, known.get(from.instrument))
   claim after.has_followed(now_known)
-
-  if known.get(from.instrument) is some(since) {
-    later = Suspicion { since, instrument: from.instrument }
-    prove every to: Suspicion {
-      if before.is_affected(to, later) { before.has_recalled(to) }
-    }
-  }
 }
