@@ -90,6 +90,7 @@ pub fn Summary.text(self, register: Register, cluster: Cluster) -> Text {
 // The rechecked instruments, by lab and then by name. Sorting whole names would put "north-east/w"
 // before "north/w".
 pub fn Summary.list(self, register: Register, cluster: Cluster) -> Text {
+  if @announcement is none { panic("a run ends only after completion") }
   var instruments = @rechecks.map(((_, instrument)) => instrument), text = ""
   instruments.sort_by(instrument => (register.lab_name(instrument.lab), register.name(instrument)))
   for instrument in instruments { text.add("{@row(register, cluster, instrument)}\n") }
