@@ -31,6 +31,10 @@ None.
 - An earlier day for a rechecked instrument is passed on once the lab has no recheck waiting, and
   that takes no time. A customer is notified again only if the day is news for its calibrations, so
   its last notice may not give the instrument's earliest day.
+- Each earlier day goes down an instrument's undated calibrations again. So if many days come one
+  after another, each earlier than the last, a run's time grows with the days times those
+  calibrations.
+- With `--since`, the trace lines about a recheck or about taking a parent give no day.
 - A notice that's being held is retried like a lost one, so in a chain of labs the retries grow with
   the square of its length.
 - The announcement is part of the origin's saved state, so a crash neither loses nor repeats it.

@@ -46,38 +46,49 @@ Time is simulated, a seed always gives the same run, and failures stop after 60 
     tmp/main invent --labs 50 --calibrations 500 | tmp/main run - lab1/gauge1
 
 ## A node's rules
-These are in src/node.stet. There are two messages: a *notice* that an instrument is suspect, and
-its *acknowledgement*. A node saves its parent, its waiting and finished rechecks, the notices that it
-has had and those of its own that are unanswered. It always saves before it sends.
+These are in src/node.stet. There are two messages: a *notice* that an instrument is suspect from
+some day, and its *acknowledgement*. A node saves its parent, its waiting and finished rechecks with
+their days, the earlier days that it has still to pass on, the earliest day that it has heard for
+each reference, and its own notices that are unanswered. It always saves before it sends.
 
-1. On a notice, queue each of your instruments that was calibrated from the suspect one, unless
-   it's already recalled. If that sets you working, the sender is your parent, and you hold that
+1. On a notice, queue each of your instruments that it passes the recall on to, unless it's already
+   recalled. If that or rule 3 sets you working, the sender is your parent, and you hold that
    notice. Acknowledge any other at once.
-2. After a recheck, queue your own instruments that were calibrated from that one, and notify the
-   other labs that relied on it.
-3. Retry an unanswered notice after 1 s, doubling the wait up to 16 s, and never give up.
-4. When no recheck or unanswered notice is left, acknowledge your parent. The originating lab
-   announces completion instead.
-5. After a restart, resend the unanswered notices and carry on with the queue.
+2. After a recheck, queue your own instruments that it passes the recall on to, and notify the other
+   labs that have any.
+3. If an earlier day comes for a waiting instrument, keep that day. If it comes for a rechecked one,
+   pass it on as in rule 2, to those for whom it's news. Each day's notice has its own
+   acknowledgement.
+4. Retry an unanswered notice after 1 s, doubling the wait up to 16 s, and never give up.
+5. When no recheck, earlier day or unanswered notice is left, acknowledge your parent. The
+   originating lab announces completion instead.
+6. After a restart, resend the unanswered notices and carry on with the queue.
+
+Without `--since`, the labs follow the same rules, on records whose days have been dropped.
 
 ## What's proved
 **The recall** (src/guarantees.stet and src/cluster.stet). These hold for any records and any number
 of labs, with the steps in any order, and with each message delivered late, many times or never.
 
-- Completion is never announced while a recheck is unfinished or a notice is unacknowledged.
-- Only instruments that trace back to the standard are recalled, and all of those have been
-  rechecked when completion is announced.
+- Completion is never announced while a recheck is unfinished, a notice is unacknowledged or an
+  earlier day is still to be passed on.
+- An instrument is recalled only if it traces back to the standard, by calibrations that each pass
+  the recall on. When completion is announced, all of those have been rechecked, and each has the
+  earliest day that any such chain gives it.
 - No instrument has two finished rechecks.
-- The labs never all wait for each other. Until completion, some lab has a recheck to do, or a
-  notice to retry that its receiver isn't holding.
-- Such steps can't go on forever. The work left is at most three units for each calibration, and one
-  more, and no message adds to it. It falls with each finished recheck, and with each of those
-  retries if the notice and any answer arrive. That labs go on taking the steps is only tested.
+- A lab is sent a notice only if the instrument is suspect from the notice's day, and that passes
+  the recall on through one of the lab's calibrations from it.
+- The labs never all wait for each other. Until completion, some lab has a recheck to do, an earlier
+  day to pass on, or a notice to retry that its receiver isn't holding.
+- Such steps can't go on forever. With n calibrations, of which d have a day, the work left is at
+  most 3n(d + 1) + 1 units, and no message adds to it. It falls with each finished recheck, with each
+  earlier day that's passed on, and with each of those retries if the notice and any answer arrive.
+  That labs go on taking the steps is only tested.
 - A lab looks a notice up in its records only once, however many copies arrive.
 - A node holds just the calibrations that its lab took part in. Its steps change no other lab's
   node, and send nothing in another lab's name.
 
-These proofs are about what the labs save and send. That the printed rechecks and the printed
+These proofs are about what the labs save and send. That the printed rechecks, days and
 announcement match what the labs saved is only tested.
 
 They treat a crash as a pause that loses messages. So they assume that a save is all or nothing,
@@ -91,16 +102,19 @@ restart, and that a message which reaches it meanwhile is reported as lost, is o
 **Reading the records** (src/register.stet, with the format in src/reading.stet).
 
 - A text is accepted exactly when each line is a calibration, a comment or blank.
-- No line's calibration is left out, and none is made up.
+- No line's calibration is left out, none is made up, and each has the day that its line gives.
 - One name is always the same instrument, two names never are, and an instrument's name is given
   back as it was written.
 
-This proof begins with the file's text. Reading and decoding the file, the line number in a refusal,
-and the command's passing the records and the standard on to the recall are only tested.
+This proof begins with the file's text, and takes the reading of a single day as given. That's only
+tested, though on every day of the years 0001 to 9999. Reading and decoding the file, the line number
+and the reason in a refusal, and the command's passing the records, the standard and `--since` on to
+the recall are only tested too, as is dropping the days without `--since`.
 
 ## What's checked at run time
 The program panics if the simulation delivers a message that wasn't sent, finishes a recheck that
-wasn't waiting or ends without completion, or if a calibration names a lab that has no node.
+wasn't waiting, passes on a day that wasn't waiting or ends without completion, or if a calibration
+names a lab that has no node.
 
 ## What's only tested
 - That completion does come once failures stop, which takes working timers and restarts. The tests
@@ -109,7 +123,7 @@ wasn't waiting or ends without completion, or if a calibration names a lab that 
 - The retry waits, how long rechecks and outages take, that a lab rechecks one instrument at a time,
   and that each copy of a message is received or lost. src/onlookers.tests checks these at every
   step of those runs.
-- How often each fault strikes, how long messages take, making up records, the trace, the summary
-  and the exit codes. The example above is compared with what the program prints.
-- The built program at size: test/large.sh compares recalls over as many as 500,000 calibrations
-  with a plain search, and limits their time.
+- How often each fault strikes, how long messages take, making up records, the trace, the summary,
+  the list and the exit codes. The example above is compared with what the program prints.
+- The built program at size: test/large.sh and test/large_since.sh compare recalls over as many as
+  500,000 calibrations with a plain model, and limit their time.
