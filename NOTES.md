@@ -1,7 +1,9 @@
 # Notes
 
 ## Open questions
-None.
+- Should `--urgent` also hurry the references that lead to the urgent instrument? The ticket names
+  just one instrument, so it doesn't. A balance that was calibrated from its own lab's weights isn't
+  waiting until those have been rechecked, and they take their turn among the pipettes.
 
 ## What must always hold
 1. Completion is never announced while a recheck is unfinished, a notice is unacknowledged or an
@@ -19,6 +21,8 @@ None.
 8. The records are read as they're written, or refused. Two names never become one instrument.
 9. A lab gets a notice about an instrument only if one of its calibrations from that instrument
    passes the recall on.
+10. A lab never starts another recheck while its urgent instrument is waiting for one, whatever the
+    seed, the failures or the order of the records.
 
 ## Other rules
 - A run has one recall, of one standard. A standard that the records don't mention is refused.
@@ -28,9 +32,13 @@ None.
 - A calibration is on file at both labs that took part, and their copies agree.
 - A lab rechecks one instrument at a time, and passes the recall on from it once that's saved. Its
   queue isn't first come, first served.
-- An earlier day for a rechecked instrument is passed on once the lab has no recheck waiting, and
-  that takes no time. A customer is notified again only if the day is news for its calibrations, so
-  its last notice may not give the instrument's earliest day.
+- Being urgent doesn't recall an instrument. One that's on record but doesn't trace back is accepted,
+  and isn't rechecked.
+- Only the last `--urgent` is looked up in the records, and an unknown standard is reported first.
+- An earlier day for a rechecked instrument is passed on once the lab has no recheck waiting, or at
+  once if it might recall the lab's urgent instrument. That takes no time. A customer is notified
+  again only if the day is news for its calibrations, so its last notice may not give the
+  instrument's earliest day.
 - Each earlier day goes down an instrument's undated calibrations again. So if many days come one
   after another, each earlier than the last, a run's time grows with the days times those
   calibrations.
