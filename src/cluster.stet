@@ -37,8 +37,13 @@ pub type Cluster {
     @standard == old @standard and @calibrations == old @calibrations
   }
 
-// Starts a recall at the lab that owns `standard`.
-pub fn Cluster.new(lab_count: Size, calibrations: [Calibration], standard: Suspicion) -> Cluster {
+// Starts a recall at the lab that owns `standard`. Only the lab that owns `urgent` is told of that.
+pub fn Cluster.new(
+  lab_count: Size,
+  calibrations: [Calibration],
+  standard: Suspicion,
+  urgent: Instrument? = none,
+) -> Cluster {
   require standard.instrument.lab < lab_count
 
   claim result.standard == standard and result.calibrations == calibrations
@@ -46,10 +51,11 @@ pub fn Cluster.new(lab_count: Size, calibrations: [Calibration], standard: Suspi
 
   shares = records.share_out(calibrations, lab_count)
   nodes = List.filled_by(lab_count, lab => {
+    own_urgent = if urgent?.lab == lab { urgent } else { none }
     if lab == standard.instrument.lab {
-      Node.originate(standard, shares[lab])
+      Node.originate(standard, shares[lab], own_urgent)
     } else {
-      Node(lab, shares[lab])
+      Node(lab, shares[lab], own_urgent)
     }
   })
 

@@ -44,6 +44,7 @@ pub type Suspects = Map<Instrument, Day>
 pub type Node {
   pub readonly lab: Lab,
   pub readonly records: Records,
+  pub readonly urgent: Instrument?,  // the lab's own instrument that can't wait
   pub readonly role: Role = :idle,
   pub readonly heard: Suspects = Map(),       // named in notices, and looked up in the records
   pub readonly waiting: Suspects = Map(),     // recalled, and not yet rechecked
@@ -54,11 +55,17 @@ pub type Node {
 }
 
 // A lab that hasn't heard of the recall.
-pub fn Node.new(lab: Lab, take records: Records) -> Node { Node { lab, records } }
+pub fn Node.new(lab: Lab, take records: Records, urgent: Instrument? = none) -> Node {
+  Node { lab, records, urgent }
+}
 
 // The lab that has found its standard to be wrong.
-pub fn Node.originate(standard: Suspicion, take records: Records) -> Node {
-  var node = Node { lab: standard.instrument.lab, records, role: :origin }
+pub fn Node.originate(
+  standard: Suspicion,
+  take records: Records,
+  urgent: Instrument? = none,
+) -> Node {
+  var node = Node { lab: standard.instrument.lab, records, urgent, role: :origin }
   node.waiting[standard.instrument] = standard.since
   node
 }
@@ -70,6 +77,7 @@ pub fn Node.has_work(self) -> Bool {
 pub fn Node.next_recheck(self) -> Instrument? {
   claim if result is some(instrument) { @waiting.has(instrument) } else { @waiting.is_empty() }
 
+  if @urgent is some(urgent) and @waiting.has(urgent) { return urgent }
   if @waiting.is_empty() { none } else { @waiting.key_at(0) }
 }
 

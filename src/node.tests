@@ -107,3 +107,13 @@ test "a customer is notified again only if the earlier day is news for it" {
   _ = node.receive(:notice(about(a0, 3, 1)))
   expect node.pass_on_earlier_day(from(3, b0)) == [:notice(about(b0, 3, 0))]
 }
+
+test "the urgent instrument is next, wherever it is in the queue" {
+  (urgent, other) = each((b0, b1), (b1, b0))
+  var node = Node(1, share_out(calibrations_of([(a0, b0), (a0, b1)]), 3)[1], urgent)
+  expect node.next_recheck() is none
+  _ = node.receive(:notice(a0_to_b))
+  expect node.next_recheck() == urgent
+  _ = node.finish_recheck(urgent)
+  expect node.next_recheck() == other
+}

@@ -94,8 +94,9 @@ fn Retries.begin_wait(edit self, notice: Notice, now: Duration, earlier_waits: S
 data Recheck { instrument: Instrument, since: Duration }
 
 // A running lab rechecks its waiting instruments one at a time and without a pause, taking 50 to
-// 500 ms for each. A crash interrupts the one that's under way.
-pub data Benches { by_lab: Map<Lab, Recheck> = Map() }
+// 500 ms for each. A crash interrupts the one that's under way. No other begins while the lab's
+// urgent instrument is waiting.
+pub data Benches { urgent: Instrument?, by_lab: Map<Lab, Recheck> = Map() }
 
 pub fn Benches.see(edit self, run: Simulation, outages: Outages) {
   var cut_short = List<Event>()
@@ -116,6 +117,7 @@ pub fn Benches.see(edit self, run: Simulation, outages: Outages) {
   for node in run.cluster.nodes {
     if outages.by_lab.has(node.lab) or @by_lab.has(node.lab) { continue }
     instrument = node.next_recheck() else continue
+    if @urgent is some(urgent) and node.waiting.has(urgent) { expect instrument == urgent }
     @by_lab[node.lab] = Recheck { instrument, since: run.now }
   }
 }

@@ -12,18 +12,24 @@ const tangle =
   calibrations_of([(a0, b0), (a0, c0), (b0, c1), (c0, b1), (b1, a1), (c1, a1), (a1, b0)])
 
 // Runs a recall of a0 to its end, judges every step, and returns the events.
-fn watch(lab_count: Size, calibrations: [Calibration], faults: Faults, seed: u64) -> List<Event> {
+fn watch(
+  lab_count: Size,
+  calibrations: [Calibration],
+  faults: Faults,
+  seed: u64,
+  urgent: Instrument? = none,
+) -> List<Event> {
   traced = trace(calibrations)
 
   // Once it's calm, every lab is up and every notice is retried within 3s + 16s. After that, an
   // instrument takes at most one recheck, one notice and one acknowledgement.
   deadline = faults.calm_after + 3s + 16s + 600ms * traced.size
 
-  var simulation = Simulation(Cluster(lab_count, calibrations, standard), faults, seed)
+  var simulation = Simulation(Cluster(lab_count, calibrations, standard, urgent), faults, seed)
   var history = List<Event>(), rechecked = Set<Instrument>(), unanswered = Set<Notice>()
   var is_announced = false
   var outages = Outages {}, traffic = Traffic {}, retries = Retries {}
-  var benches = Benches {}, parents = Parents {}
+  var benches = Benches { urgent }, parents = Parents {}
   while simulation.step() {
     outages.see(simulation)
     traffic.see(simulation, outages)
@@ -200,4 +206,44 @@ test "completion waits for an earlier day that comes after a lab has acknowledge
   }
 
   expect late_count > 0
+}
+
+test "the rules hold with any urgent instrument, and the standard still comes first" (
+  rows: List<DatedSample>,
+  urgent: Sample,
+  loss: Percent,
+  repeat: Percent,
+  crash: Percent,
+  seed: u64,
+) {
+  history = watch(3, dated_among(rows), Faults { loss, repeat, crash }, seed, urgent.instrument)
+  expect history.first_where(event => event is :rechecked(_)) == :rechecked(a0)
+}
+
+test "an instrument is still urgent after its lab restarts" {
+  calibrations = calibrations_of([(a0, b0), (a0, b1)])
+  var interrupted_count = 0
+  for seed in 0..100 {
+    history = watch(2, calibrations, Faults { crash: 40 }, u64(seed), urgent: b1)
+    expect history.filter(event => event is :rechecked(_))
+      == [:rechecked(a0), :rechecked(b1), :rechecked(b0)]
+    if history.has(:interrupted(b1)) { interrupted_count += 1 }
+  }
+
+  expect interrupted_count > 0
+}
+
+// Lab b has twenty more instruments, which a0 recalls.
+const spares = calibrations_of(List.filled_by(20, n => (a0, Instrument { lab: 1, serial: n + 2 })))
+
+// What a lab rechecks after the notice has reached it.
+fn rechecks_after(history: [Event], notice: Notice) -> List<Event> {
+  at = history.find(:received(:notice(notice))) else panic("the notice arrives")
+  history[at..].filter(event => event is :rechecked(instrument) and instrument.lab == notice.to)
+}
+
+test "an urgent instrument waits for the recheck that's under way, and no other" (seed: u64) {
+  calibrations = spares + calibrations_of([(a0, c0), (c0, b1)])
+  history = watch(3, calibrations, Faults { calm_after: 0s }, seed, urgent: b1)
+  expect rechecks_after(history, Notice { suspect: c0, since: 0, to: 1 }).find(:rechecked(b1)) == 1
 }
