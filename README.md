@@ -38,6 +38,12 @@ trace line about a message. Without `--since`, days limit nothing and aren't pri
 `--list` prints just the rechecked instruments in place of the summary, sorted by lab and then by
 name.
 
+`--urgent LAB/NAME` names one instrument that can't wait. From when the recall reaches it, its lab
+starts no other recheck until that one is done, even after a crash. The standard still comes first,
+and a recheck that's under way isn't broken off. The references that lead to it aren't hurried, even
+in its own lab. If the option is given twice, the last counts, and a name that the records don't
+mention is refused.
+
 Time is simulated, a seed always gives the same run, and failures stop after 60 s unless you set
 `--calm-after`. To see the options, watch a rougher run event by event, or make up larger records:
 
@@ -49,7 +55,8 @@ Time is simulated, a seed always gives the same run, and failures stop after 60 
 These are in src/node.stet. There are two messages: a *notice* that an instrument is suspect from
 some day, and its *acknowledgement*. A node saves its parent, its waiting and finished rechecks with
 their days, the earlier days that it has still to pass on, the earliest day that it has heard for
-each reference, and its own notices that are unanswered. It always saves before it sends.
+each reference, its own notices that are unanswered, and which of its instruments is urgent, if any.
+It always saves before it sends.
 
 1. On a notice, queue each of your instruments that it passes the recall on to, unless it's already
    recalled. If that or rule 3 sets you working, the sender is your parent, and you hold that
@@ -63,6 +70,7 @@ each reference, and its own notices that are unanswered. It always saves before 
 5. When no recheck, earlier day or unanswered notice is left, acknowledge your parent. The
    originating lab announces completion instead.
 6. After a restart, resend the unanswered notices and carry on with the queue.
+7. If your urgent instrument is waiting when you start a recheck, choose that one.
 
 Without `--since`, the labs follow the same rules, on records whose days have been dropped.
 

@@ -16,13 +16,14 @@ type Command =
 
 data Run {
   since: GivenDay?,  // the standard is suspect from this day on, as YYYY-MM-DD
+  urgent: Text?,     // recheck this instrument ahead of the others at its lab
   seed: u64 = 1,     // the same seed gives the same run
   trace: Bool,       // print every event
   list: Bool,        // print the rechecked instruments in place of the summary
 }
 
 Command is cli.Cli
-Run is cli.Cli { since as "--since DAY" }
+Run is cli.Cli { since as "--since DAY", urgent as "--urgent LAB/NAME" }
 
 fn main() -> u8 {
   command = cli.read<Command>("recall") catch e { return cli.report(e) }
@@ -44,22 +45,33 @@ fn run(file: cli.FileOrDash, standard_name: Str, options: Run, faults: Faults) -
     return io.report(2, "recall: line {line.number}: expected {line.problem.expected}")
   }
 
-  standard = everyone.find(standard_name)
-    else return io.report(2, "recall: the records don't mention {standard_name}")
+  standard = everyone.find(standard_name) else return refuse_unknown(standard_name)
+  var urgent: Instrument? = none
+  if options.urgent is some(name) {
+    urgent = everyone.find(name)
+    if urgent is none { return refuse_unknown(name) }
+  }
 
-  cluster = start_recall(everyone, standard, options.since)
+  cluster = start_recall(everyone, standard, options.since, urgent)
   print_run(Simulation(cluster, faults, options.seed), everyone, options)
   0
 }
 
-fn start_recall(everyone: Register, standard: Instrument, since: GivenDay?) -> Cluster {
+fn refuse_unknown(name: Str) -> u8 { io.report(2, "recall: the records don't mention {name}") }
+
+fn start_recall(
+  everyone: Register,
+  standard: Instrument,
+  since: GivenDay?,
+  urgent: Instrument?,
+) -> Cluster {
   suspicion = Suspicion { since: since?.day_number() else first_day, instrument: standard }
   if since is not none {
-    return Cluster(everyone.lab_count(), everyone.calibrations, suspicion)
+    return Cluster(everyone.lab_count(), everyone.calibrations, suspicion, urgent)
   }
 
   // The first day alone wouldn't lift the limits, since a dated calibration passes on its own day.
-  Cluster(everyone.lab_count(), without_days(everyone.calibrations), suspicion)
+  Cluster(everyone.lab_count(), without_days(everyone.calibrations), suspicion, urgent)
 }
 
 fn print_run(take simulation: Simulation, names: Register, options: Run) {

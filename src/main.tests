@@ -350,3 +350,138 @@ test "bytes that aren't UTF-8 are refused in a name, and ignored in a comment" w
     expect run_command("run latin1.txt a/x") == refusal("line 2: expected LAB/NAME -> LAB/NAME")
   })
 }
+
+test "--urgent puts an instrument ahead of its lab's others" with scenarios {
+  input = "national/kg -> pharmacy/pipette\nnational/kg -> pharmacy/balance\n"
+  expected = """
+    Rechecked 3 of 3 on record:
+       0.284s  national/kg
+       0.768s  pharmacy/balance
+       1.238s  pharmacy/pipette
+    Messages: 2 sent, 1 retried, 1 lost, 0 repeated
+    Crashes: 1, of which 0 interrupted a recheck
+    national announced completion at 1.570s
+
+    """
+  command = "run - national/kg --urgent pharmacy/balance"
+  with_tool(() => {
+    expect run_command(command, input) == CommandResult { stdout: expected }
+  })
+}
+
+test "an urgent instrument comes after the standard, and passes the recall on" with scenarios {
+  input = "a/std -> a/spare\na/std -> a/weights\na/weights -> b/scale\n"
+  expected = """
+    Rechecked 4 of 4 on record:
+       0.284s  a/std
+       0.648s  a/weights
+       0.946s  a/spare
+       1.596s  b/scale
+    Messages: 2 sent, 0 retried, 0 lost, 0 repeated
+    Crashes: 0, of which 0 interrupted a recheck
+    a announced completion at 1.644s
+
+    """
+  command = "run - a/std --loss 0 --repeat 0 --crash 0 --urgent a/weights"
+  with_tool(() => {
+    expect run_command(command, input) == CommandResult { stdout: expected }
+  })
+}
+
+test "an urgent recheck that a crash interrupts is taken up first" with scenarios {
+  input = "a/std -> b/x\na/std -> b/y\n"
+  expected = """
+       0.000s  a crashed before saving
+       2.639s  a restarted
+       3.066s  rechecked a/std
+       3.066s  sent notice to b about a/std
+       3.466s  received notice to b about a/std
+       3.466s  b took a as its parent
+       3.635s  b crashed before saving
+       3.635s  interrupted the recheck of b/y
+       4.066s  retried notice to b about a/std
+       4.071s  lost notice to b about a/std
+       5.019s  b restarted
+       5.273s  rechecked b/y
+       5.670s  rechecked b/x
+       5.670s  sent ack from b about a/std
+       5.941s  received ack from b about a/std
+       5.941s  a announced completion
+    Rechecked 3 of 3 on record:
+       3.066s  a/std
+       5.273s  b/y
+       5.670s  b/x
+    Messages: 2 sent, 1 retried, 1 lost, 0 repeated
+    Crashes: 2, of which 1 interrupted a recheck
+    a announced completion at 5.941s
+
+    """
+  command = "run - a/std --crash 30 --seed 121 --trace --urgent b/y"
+  with_tool(() => {
+    expect run_command(command, input) == CommandResult { stdout: expected }
+  })
+}
+
+test "--urgent works with --since" with scenarios {
+  input = "a/std -> b/x on 2026-02-01\na/std -> b/y on 2026-03-01\na/std -> b/old on 2025-12-31\n"
+  expected = """
+    Rechecked 3 of 4 on record:
+       0.284s  a/std since 2026-01-01
+       0.768s  b/y since 2026-03-01
+       1.238s  b/x since 2026-02-01
+    Messages: 2 sent, 1 retried, 1 lost, 0 repeated
+    Crashes: 1, of which 0 interrupted a recheck
+    a announced completion at 1.570s
+
+    """
+  command = "run - a/std --since 2026-01-01 --urgent b/y"
+  with_tool(() => {
+    expect run_command(command, input) == CommandResult { stdout: expected }
+  })
+}
+
+test "--urgent leaves the list sorted" with scenarios {
+  input = "a/std -> b/x\na/std -> b/y\na/std -> b/z\n"
+  expected = """
+    a/std
+    b/x
+    b/y
+    b/z
+
+    """
+  command = "run - a/std --list --urgent b/y"
+  with_tool(() => {
+    expect run_command(command, input) == CommandResult { stdout: expected }
+  })
+}
+
+test "an urgent instrument that the records don't mention is refused" with scenarios {
+  name = each("b/balanse", "a/balance", "c/balance", "balance")
+  with_tool(() => {
+    expect run_command("run - a/std --urgent {name}", input: "a/std -> b/balance\n")
+      == refusal("the records don't mention {name}")
+  })
+}
+
+test "the last --urgent counts" with scenarios {
+  first = each("b/z", "b/unknown")
+  input = "a/std -> b/x\na/std -> b/y\na/std -> b/z\n"
+  with_tool(() => {
+    expect run_command("run - a/std --urgent {first} --urgent b/y", input)
+      == CommandResult { stdout: run_command("run - a/std --urgent b/y", input).stdout }
+  })
+}
+
+test "--urgent changes nothing for the standard, or outside the recall" (seed: u64) with scenarios {
+  name = each("national/kilogram", "national/thermometer", "bakery/oven-probe")
+  command = "run mass.txt national/kilogram --trace --crash 20 --seed {seed}"
+  with_tool(() => {
+    expect run_command("{command} --urgent {name}") == run_command(command)
+  })
+}
+
+test "run --help describes --urgent" with scenarios {
+  with_tool(() => {
+    expect run_command("run --help").stdout.contains("--urgent LAB/NAME  recheck this instrument")
+  })
+}
