@@ -70,7 +70,8 @@ It always saves before it sends.
 5. When no recheck, earlier day or unanswered notice is left, acknowledge your parent. The
    originating lab announces completion instead.
 6. After a restart, resend the unanswered notices and carry on with the queue.
-7. If your urgent instrument is waiting when you start a recheck, choose that one.
+7. If your urgent instrument is waiting when you start a recheck, choose that one. Rule 3's passing
+   on waits until the queue is empty, unless the day might recall the urgent instrument.
 
 Without `--since`, the labs follow the same rules, on records whose days have been dropped.
 

@@ -52,6 +52,8 @@ pub type Node {
   pub readonly backlog: Backlog = Backlog(),  // earlier days that came after the recheck
   pub readonly unanswered: Set<Notice> = Set(),
   pub readonly has_announced: Bool = false,
+  // The latest day on which `urgent` was calibrated from a rechecked instrument.
+  urgent_calibrated_on: Day? = none,
 }
 
 // A lab that hasn't heard of the recall.
@@ -83,6 +85,7 @@ pub fn Node.next_recheck(self) -> Instrument? {
 
 // Any order would be right. But a recheck may bring a still earlier day, so rechecks go first, and
 // then the earliest day. Otherwise day after day could run down one long chain of instruments.
+// A day that may recall the urgent instrument can't wait, or that would be rechecked last of all.
 pub fn Node.next_earlier_day(self) -> Suspicion? {
   claim if result is some(suspicion) {
     @backlog.has(suspicion)
@@ -90,7 +93,17 @@ pub fn Node.next_earlier_day(self) -> Suspicion? {
     @backlog.is_empty() or not @waiting.is_empty()
   }
 
-  if @waiting.is_empty() { @backlog.earliest() } else { none }
+  if @waiting.is_empty() or @backlog_may_recall_urgent() { @backlog.earliest() } else { none }
+}
+
+// No calibration makes a day earlier, so a day after `urgent_calibrated_on` can't recall it.
+fn Node.backlog_may_recall_urgent(self) -> Bool {
+  @urgent is some(urgent)
+    and not @waiting.has(urgent)
+    and not @rechecked.has(urgent)
+    and @urgent_calibrated_on is some(day)
+    and @backlog.earliest() is some(suspicion)
+    and suspicion.since <= day
 }
 
 // Returns the messages to send.
@@ -114,6 +127,10 @@ pub fn Node.finish_recheck(edit self, instrument: Instrument) -> List<Message> {
 
   since = @waiting[instrument]
   @waiting.swap_remove(instrument)
+  if @urgent is some(urgent) and @records.last_day(instrument, urgent) is some(day) {
+    @urgent_calibrated_on = max(day, @urgent_calibrated_on else day)
+  }
+
   notices = @pass_on(Suspicion { since, instrument })
   prove if (old self).is_consistent() { @has_followed(@rechecked) } by {
     news_is_enough(old self, old @rechecked, done, self, @rechecked)

@@ -117,3 +117,24 @@ test "the urgent instrument is next, wherever it is in the queue" {
   _ = node.finish_recheck(urgent)
   expect node.next_recheck() == other
 }
+
+test "an earlier day goes ahead of the queue only if it may recall the urgent instrument" {
+  spare = Instrument { lab: 1, serial: 2 }
+  calibrations = calibrations_of([(a0, b0), (a0, spare)]) + dated([(b0, b1, 5), (b0, b1, 2)])
+  var node = Node(1, share_out(calibrations, 3)[1], urgent: b1)
+  _ = node.receive(:notice(about(a0, 9, 1)))
+  _ = node.finish_recheck(b0)
+  _ = node.receive(:notice(about(a0, 6, 1)))
+  expect node.next_earlier_day() is none
+
+  _ = node.receive(:notice(about(a0, 5, 1)))
+  expect node.next_earlier_day() == from(5, b0)
+  _ = node.pass_on_earlier_day(from(5, b0))
+  expect node.next_recheck() == b1
+
+  // Once it's recalled, there's no more hurry.
+  _ = node.receive(:notice(about(a0, 1, 1)))
+  expect node.next_earlier_day() is none
+  _ = node.finish_recheck(b1)
+  expect node.next_earlier_day() is none
+}

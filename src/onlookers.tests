@@ -91,6 +91,12 @@ fn Retries.begin_wait(edit self, notice: Notice, now: Duration, earlier_waits: S
   @by_notice[notice] = Retry { due: now + wait, wait_count: earlier_waits + 1 }
 }
 
+// Whether the instrument is in the queue, or would be if the lab passed on all of its earlier days.
+fn is_waiting_at(take node: Node, instrument: Instrument) -> Bool {
+  while node.backlog.earliest() is some(suspicion) { _ = node.pass_on_earlier_day(suspicion) }
+  node.waiting.has(instrument)
+}
+
 data Recheck { instrument: Instrument, since: Duration }
 
 // A running lab rechecks its waiting instruments one at a time and without a pause, taking 50 to
@@ -117,7 +123,7 @@ pub fn Benches.see(edit self, run: Simulation, outages: Outages) {
   for node in run.cluster.nodes {
     if outages.by_lab.has(node.lab) or @by_lab.has(node.lab) { continue }
     instrument = node.next_recheck() else continue
-    if @urgent is some(urgent) and node.waiting.has(urgent) { expect instrument == urgent }
+    if @urgent is some(urgent) and is_waiting_at(node, urgent) { expect instrument == urgent }
     @by_lab[node.lab] = Recheck { instrument, since: run.now }
   }
 }

@@ -73,6 +73,11 @@ pub fn Records.look_up(self, from: Suspicion, known: Day?) -> List<Suspicion> {
   found
 }
 
+// The latest day on which `instrument` was calibrated from `reference`, if any is on file.
+pub fn Records.last_day(self, reference: Instrument, instrument: Instrument) -> Day? {
+  @dated_from(reference).last_where(each => each.instrument == instrument)?.since
+}
+
 fn count_before(suspicions: [Suspicion], day: Day) -> Size {
   proved require is_in_order_of_days(suspicions)
   claim result <= suspicions.size

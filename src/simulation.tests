@@ -4,8 +4,8 @@ import ./onlookers { Benches, Outages, Parents, Retries, Traffic }
 import ./records { Calibration }
 import ./register
 import ./samples {
-  DatedSample, Sample, a0, a1, b0, b1, c0, c1, calibrations_among, calibrations_of, dated_among,
-  detour, is_warranted, standard, trace,
+  DatedSample, Sample, a0, a1, b0, b1, c0, c1, calibrations_among, calibrations_of, dated,
+  dated_among, detour, is_warranted, standard, trace,
 }
 
 const tangle =
@@ -246,4 +246,18 @@ test "an urgent instrument waits for the recheck that's under way, and no other"
   calibrations = spares + calibrations_of([(a0, c0), (c0, b1)])
   history = watch(3, calibrations, Faults { calm_after: 0s }, seed, urgent: b1)
   expect rechecks_after(history, Notice { suspect: c0, since: 0, to: 1 }).find(:rechecked(b1)) == 1
+}
+
+test "an earlier day that recalls the urgent instrument doesn't wait for the queue" (seed: u64) {
+  // b0 is rechecked as suspect from day 3, which spares b1. Day 1 comes later, by way of c0.
+  calibrations = dated([
+    (a0, b0, 3),
+    (a0, c0, 1),
+    (c0, c1, 1),
+    (c1, a1, 1),
+    (a1, b0, 1),
+    (b0, b1, 2),
+  ]) + spares.map(spare => Calibration { ..spare, day: 4 })
+  history = watch(3, calibrations, Faults { calm_after: 0s }, seed, urgent: b1)
+  expect rechecks_after(history, Notice { suspect: a1, since: 1, to: 1 }).find(:rechecked(b1)) == 1
 }
