@@ -46,3 +46,7 @@ check_recall maker/x
 
 echo "The same, with thousands of copies that arrive after the notice is acknowledged"
 check_recall maker/x --delay 200h --calm-after 200h --crash 0
+
+echo "The same, with an urgent instrument in the middle of the queue"
+check_recall maker/x --urgent fleet/meter250000
+sed -n 3p report | grep ' fleet/meter250000$'

@@ -26,9 +26,9 @@ model() {
     }' records | LC_ALL=C sort -t / -k 1,1 -k 2
 }
 
-# No recall here needs more than a few seconds of CPU.
+# Takes the day, and then any options. No recall here needs more than a few seconds of CPU.
 check_recall() {
-  (ulimit -t 30; exec "$PROGRAM" run records a/std --since "$1" --list) > list
+  (ulimit -t 30; exec "$PROGRAM" run records a/std --since "$@" --list) > list
   model "$1" | cmp - list
   test "$(wc -l < list)" -gt 10000
 }
@@ -68,3 +68,7 @@ ever_earlier hub > records
 echo "hub/x -> hub/link0" >> records
 awk 'BEGIN { for (n = 0; n < 20000; n++) print "hub/link" n " -> hub/link" (n + 1) }' >> records
 check_recall 2000-01-01
+
+echo "The same, with an urgent instrument at the chain's end, which those days mustn't be hurried for"
+echo "hub/link20000 -> hub/balance on 2100-01-01" >> records
+check_recall 2000-01-01 --urgent hub/balance
