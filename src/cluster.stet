@@ -15,6 +15,7 @@ pub type Cluster {
   pub readonly sent: Set<Message> = Set(),                  // all that a node has asked to send
   pub readonly rechecks: List<Instrument> = [],             // in the order that they finished
   pub readonly calibrations: ProofOnly<List<Calibration>>,  // everyone's, which no code can read
+  pub readonly urgent: ProofOnly<Instrument?>,
   ranks: ProofOnly<Ranks>,
 }
   // Each lab has its own records, and no others.
@@ -32,9 +33,13 @@ pub type Cluster {
   claim lists_each_recheck(@rechecks, @nodes)
   claim every lab in 0..@nodes.size { awaits_only_customers(@nodes[lab]) }
   claim notifies_only_customers(@nodes, @sent)
+  // The urgent instrument's lab never forgets it.
+  claim if @urgent is some(urgent) and urgent.lab < @nodes.size {
+    @nodes[urgent.lab].urgent == urgent
+  }
   // It stays the same recall.
   claim every method {
-    @standard == old @standard and @calibrations == old @calibrations
+    @standard == old @standard and @calibrations == old @calibrations and @urgent == old @urgent
   }
 
 // Starts a recall at the lab that owns `standard`. Only the lab that owns `urgent` is told of that.
@@ -46,7 +51,9 @@ pub fn Cluster.new(
 ) -> Cluster {
   require standard.instrument.lab < lab_count
 
-  claim result.standard == standard and result.calibrations == calibrations
+  claim result.standard == standard
+    and result.calibrations == calibrations
+    and result.urgent == urgent
   claim result.rechecks.is_empty()
 
   shares = records.share_out(calibrations, lab_count)
@@ -63,6 +70,7 @@ pub fn Cluster.new(
     standard,
     nodes,
     calibrations: proof_only(calibrations),
+    urgent: proof_only(urgent),
     ranks: proof_only(Ranks { of: nodes.map(_ => 0), next: 1 }),
   }
 }

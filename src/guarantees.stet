@@ -101,6 +101,16 @@ pub proof fn alarms_no_unaffected_lab(cluster: Cluster, notice: Notice) {
   }
 }
 
+// Whether starting this recheck would keep the lab's urgent instrument waiting, in the queue or
+// behind an earlier day. `Simulation.schedule` rules that out for every recheck that starts.
+pub spec fn Cluster.would_overtake_urgent(self, instrument: Instrument) -> Bool {
+  @urgent is some(urgent)
+    and instrument != urgent
+    and instrument.lab == urgent.lab
+    and @nodes.get(urgent.lab) is some(node)
+    and (node.waiting.has(urgent) or node.holds_back_urgent())
+}
+
 // A step changes no other lab's node, and sends nothing in another lab's name.
 pub spec fn is_step_of(lab: Int, before: [Node], after: [Node], sends: [Message]) -> Bool {
   after.size == before.size

@@ -55,6 +55,9 @@ pub type Node {
   // The latest day on which `urgent` was calibrated from a rechecked instrument.
   urgent_calibrated_on: Day? = none,
 }
+  claim every day: Day {
+    if @was_urgent_calibrated_on(day) { @urgent_calibrated_on is some(last) and day <= last }
+  }
 
 // A lab that hasn't heard of the recall.
 pub fn Node.new(lab: Lab, take records: Records, urgent: Instrument? = none) -> Node {
@@ -78,6 +81,7 @@ pub fn Node.has_work(self) -> Bool {
 
 pub fn Node.next_recheck(self) -> Instrument? {
   claim if result is some(instrument) { @waiting.has(instrument) } else { @waiting.is_empty() }
+  claim if @urgent is some(urgent) and @waiting.has(urgent) { result == urgent }
 
   if @urgent is some(urgent) and @waiting.has(urgent) { return urgent }
   if @waiting.is_empty() { none } else { @waiting.key_at(0) }
@@ -92,6 +96,8 @@ pub fn Node.next_earlier_day(self) -> Suspicion? {
   } else {
     @backlog.is_empty() or not @waiting.is_empty()
   }
+
+  claim if result is none { not @holds_back_urgent() }
 
   if @waiting.is_empty() or @backlog_may_recall_urgent() { @backlog.earliest() } else { none }
 }
@@ -127,10 +133,6 @@ pub fn Node.finish_recheck(edit self, instrument: Instrument) -> List<Message> {
 
   since = @waiting[instrument]
   @waiting.swap_remove(instrument)
-  if @urgent is some(urgent) and @records.last_day(instrument, urgent) is some(day) {
-    @urgent_calibrated_on = max(day, @urgent_calibrated_on else day)
-  }
-
   notices = @pass_on(Suspicion { since, instrument })
   prove if (old self).is_consistent() { @has_followed(@rechecked) } by {
     news_is_enough(old self, old @rechecked, done, self, @rechecked)
@@ -190,6 +192,7 @@ fn Node.pass_on(edit self, suspicion: Suspicion) -> List<Message> {
     rechecked: @rechecked,
     backlog: @backlog,
     unanswered: @unanswered,
+    urgent_calibrated_on: @urgent_calibrated_on,
   })
 
   claim takes_in(old @rechecked, suspicion, @rechecked)
@@ -201,6 +204,13 @@ fn Node.pass_on(edit self, suspicion: Suspicion) -> List<Message> {
       and not (old @waiting).has(suspicion.instrument)
       and not (old @backlog).days.has(suspicion.instrument) {
     @has_only_news_queued()
+  }
+
+  // This searches the instrument's calibrations, so it isn't done again for each earlier day.
+  if @urgent is some(urgent)
+      and not @rechecked.has(suspicion.instrument)
+      and @records.last_day(suspicion.instrument, urgent) is some(day) {
+    @urgent_calibrated_on = max(day, @urgent_calibrated_on else day)
   }
 
   found = @records.look_up(suspicion, known: @rechecked.get(suspicion.instrument))

@@ -75,6 +75,11 @@ pub fn Records.look_up(self, from: Suspicion, known: Day?) -> List<Suspicion> {
 
 // The latest day on which `instrument` was calibrated from `reference`, if any is on file.
 pub fn Records.last_day(self, reference: Instrument, instrument: Instrument) -> Day? {
+  claim if result is some(last) { @show(reference, instrument, last) }
+  claim every day: Day {
+    if @show(reference, instrument, day) { result is some(last) and day <= last }
+  }
+
   @dated_from(reference).last_where(each => each.instrument == instrument)?.since
 }
 

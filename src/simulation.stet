@@ -124,6 +124,7 @@ fn Simulation.handle(edit self, lab: Lab, input: Input) -> List<Message> {
   proved require is_meant_for(input, lab), @is_up(lab)
   claim @has_run_only(lab, old self) and @is_up(lab)
   claim every message in result { message.sender() == lab }
+  claim not @cluster.nodes[lab].holds_back_urgent()
 
   role_before = @cluster.nodes[lab].role
   had_announced = @cluster.nodes[lab].has_announced
@@ -174,7 +175,7 @@ fn Simulation.crash(edit self, lab: Lab, point: CrashPoint) {
 }
 
 fn Simulation.keep_bench_busy(edit self, lab: Lab) {
-  proved require @is_up(lab)
+  proved require @is_up(lab), not @cluster.nodes[lab].holds_back_urgent()
 
   if @machines[lab].on_bench is not none { return }
   instrument = @cluster.nodes[lab].next_recheck() else return
@@ -223,6 +224,11 @@ fn Simulation.transmit(edit self, message: Message) {
 
 fn Simulation.schedule(edit self, wait: Duration, lab: Lab, input: Input) {
   proved require is_meant_for(input, lab), input is :start | :arrival(_) or @is_up(lab)
+
+  // A recheck starts when its end is scheduled, and never while the urgent instrument is waiting.
+  proved require if input is :recheck_done(instrument) {
+    not @cluster.would_overtake_urgent(instrument)
+  }
 
   boot = @machines[lab].boot
   @agenda.push(Scheduled { due: @now + wait, order: @scheduled_count, lab, boot, input }, is_sooner)

@@ -84,6 +84,25 @@ pub spec fn Node.is_for_customer(self, notice: Notice) -> Bool {
   }
 }
 
+// Whether the urgent instrument was calibrated on that day from one that has been rechecked.
+spec fn Node.was_urgent_calibrated_on(self, day: Day) -> Bool {
+  @urgent is some(urgent) and any reference: Instrument {
+    @rechecked.has(reference) and @records.show(reference, urgent, day)
+  }
+}
+
+// The urgent instrument hasn't been queued, and the lab has still to pass on a day that's early
+// enough for such a calibration.
+pub spec fn Node.holds_back_urgent(self) -> Bool {
+  @urgent is some(urgent)
+    and not @waiting.has(urgent)
+    and not @rechecked.has(urgent)
+    and any earlier: Suspicion {
+      @backlog.has(earlier)
+        and any day: Day { earlier.since <= day and @was_urgent_calibrated_on(day) }
+    }
+}
+
 pub spec fn is_receive_step(before: Node, message: Message, after: Node, sends: [Message]) -> Bool {
   match message {
     :notice(notice) => notice.to == before.lab and is_notice_step(before, notice, after, sends)
@@ -130,6 +149,7 @@ spec fn is_ack_step(before: Node, notice: Notice, after: Node, sends: [Message])
 // A finished recheck, or an earlier day that's passed on.
 pub spec fn is_passing_step(before: Node, done: Suspicion, after: Node, sends: [Message]) -> Bool {
   after.lab == before.lab
+    and after.urgent == before.urgent
     and identical(after.records, before.records)
     and identical(after.heard, before.heard)
     and before.has_to_pass_on(done)
