@@ -108,6 +108,12 @@ in memory.
 change, and it isn't seen to receive, send, retry, recheck or announce anything. That it does
 restart, and that a message which reaches it meanwhile is reported as lost, is only tested.
 
+**The urgent instrument** (`Simulation.schedule` and `Cluster.would_overtake_urgent`). Its lab never
+forgets it, and never starts another recheck while it's in the queue. Nor does the lab start one
+while it has an earlier day to pass on that would queue the urgent instrument, by a dated
+calibration from one that's already rechecked. That the standard still comes first, that a recheck
+under way isn't broken off, and the command's passing `--urgent` on to the recall are only tested.
+
 **Reading the records** (src/register.stet, with the format in src/reading.stet).
 
 - A text is accepted exactly when each line is a calibration, a comment or blank.
