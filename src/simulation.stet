@@ -176,6 +176,7 @@ fn Simulation.crash(edit self, lab: Lab, point: CrashPoint) {
 
 fn Simulation.keep_bench_busy(edit self, lab: Lab) {
   proved require @is_up(lab), not @cluster.nodes[lab].holds_back_urgent()
+  claim @has_run_only(lab, old self) and @is_up(lab)
 
   if @machines[lab].on_bench is not none { return }
   instrument = @cluster.nodes[lab].next_recheck() else return
