@@ -85,46 +85,54 @@ of labs, with the steps in any order, and with each message delivered late, many
   the recall on. When completion is announced, all of those have been rechecked, and each has the
   earliest day that any such chain gives it.
 - No instrument has two finished rechecks.
-- A lab is sent a notice only if the instrument is suspect from the notice's day, and that passes
-  the recall on through one of the lab's calibrations from it.
-- The labs never all wait for each other. Until completion, some lab has a recheck to do, an earlier
-  day to pass on, or a notice to retry that its receiver isn't holding.
-- Such steps can't go on forever. With n calibrations, of which d have a day, the work left is at
-  most 3n(d + 1) + 1 units, and no message adds to it. It falls with each finished recheck, with each
-  earlier day that's passed on, and with each of those retries if the notice and any answer arrive.
-  That labs go on taking the steps is only tested.
+- A lab is sent a notice only if the notice is true, and passes the recall on to one of that lab's
+  instruments.
+- The labs never all wait for each other. Until completion, some lab has a useful step to take: a
+  recheck, an earlier day to pass on, or a notice to retry that its receiver isn't holding.
+- A recall needs at most 3n(d + 1) + 1 useful steps, for n calibrations of which d have a day. A
+  retry counts only if the notice and any answer arrive. That labs go on taking these steps, so that
+  completion does come, is only tested.
 - A lab looks a notice up in its records only once, however many copies arrive.
-- A node holds just the calibrations that its lab took part in. Its steps change no other lab's
-  node, and send nothing in another lab's name.
-
-These proofs are about what the labs save and send. That the printed rechecks, days and
-announcement match what the labs saved is only tested.
-
-They treat a crash as a pause that loses messages. So they assume that a save is all or nothing,
-comes before its messages, and survives. The simulation is built that way, and keeps the saved state
-in memory.
+- A lab holds just the calibrations that it took part in. It never changes what another lab has
+  saved, or sends a message in another lab's name.
 
 **Crashes** (`Simulation.step`). From its crash until it restarts, a lab's saved state doesn't
 change, and it isn't seen to receive, send, retry, recheck or announce anything. That it does
 restart, and that a message which reaches it meanwhile is reported as lost, is only tested.
 
-**The urgent instrument** (`Simulation.schedule` and `Cluster.would_overtake_urgent`). Its lab never
-forgets it, and never starts another recheck while it's in the queue. Nor does the lab start one
-while it has an earlier day to pass on that would queue the urgent instrument, by a dated
-calibration from one that's already rechecked. That the standard still comes first, that a recheck
-under way isn't broken off, and the command's passing `--urgent` on to the recall are only tested.
+**The urgent instrument** (`Simulation.schedule` and `Cluster.would_overtake_urgent`).
+
+- A lab never forgets which of its instruments is urgent.
+- It never starts another recheck while that one is in its queue.
+- Nor does it start one while it's holding back an earlier day that would put the urgent instrument
+  in the queue, with no further recheck or message.
+
+The urgent instrument can still be rechecked last, since the recall may be slow to reach it: its
+references aren't hurried, and nor are other labs. That the standard still comes first, and that a
+recheck under way isn't broken off, is only tested.
 
 **Reading the records** (src/register.stet, with the format in src/reading.stet).
 
-- A text is accepted exactly when each line is a calibration, a comment or blank.
+- A text is accepted exactly when each line is a calibration, a comment or blank, and none has a
+  carriage return in the middle.
 - No line's calibration is left out, none is made up, and each has the day that its line gives.
 - One name is always the same instrument, two names never are, and an instrument's name is given
   back as it was written.
 
-This proof begins with the file's text, and takes the reading of a single day as given. That's only
-tested, though on every day of the years 0001 to 9999. Reading and decoding the file, the line number
-and the reason in a refusal, and the command's passing the records, the standard and `--since` on to
-the recall are only tested too, as is dropping the days without `--since`.
+That YYYY-MM-DD is read as the right day is only tested, though on every day of the years
+0001 to 9999.
+
+**Where all of these proofs stop.**
+
+- They take the records as given. A misspelled name, or a file that's cut short, can leave
+  instruments out of a recall with no warning.
+- They treat a crash as a pause that loses messages. So they assume that a save is all or nothing,
+  comes before its messages, and survives. The simulation is built that way, and keeps the saved
+  state in memory.
+- Starting a run is only tested: reading and decoding the file, dropping the days without `--since`,
+  and handing the records, the standard, `--since` and `--urgent` to the recall.
+- What's printed is only tested: that the rechecks, days and announcement match what the labs saved,
+  and that a refusal gives the right line and reason.
 
 ## What's checked at run time
 The program panics if the simulation delivers a message that wasn't sent, finishes a recheck that
