@@ -58,3 +58,54 @@ README.md or NOTES.md names each of these gaps, but they could hurt a user.
    with 300,000 customer labs took 40 s for 22 million messages, against 3.5 s with `--crash 0`.
    With `--crash 50 --calm-after 10m` it was stopped after 150 s. With 20,000 customers, it took 1 s
    by default and 6 s with those options.
+
+## 2027-01-06, a second review, at ccfc4c5
+One bug, of time and memory. No wrong answer or panic was found.
+
+### Bug: `--since` takes minutes and gigabytes on a year of dated calibrations
+A maker calibrates one working standard a day for a year, each of which serves one lab. The other
+labs' records have no days. The maker also has a spare, from which nothing was calibrated.
+
+    tmp/main invent --labs 1000 --instruments 20 --calibrations 100000 > records
+    for n in $(seq 365); do
+      echo "maker/std -> maker/w$n on $(date -u -d "2026-01-01 + $n days" +%F)"
+      echo "maker/w$n -> lab$n/gauge1"
+    done >> records
+    echo "maker/std -> maker/spare on 2026-01-01" >> records
+    tmp/main run records maker/std --since 2026-01-01
+
+**What it should do:** finish in seconds. Without the spare's line it does, and gives each of the
+other 20,230 instruments the same day. The records are a fifth of the size that README.md says is
+tested.
+
+**What it did:** it took a hundred times as long.
+
+| Run | Time | Memory | Messages sent |
+|-|-|-|-|
+| As above | 199 s | 3,189 MB | 55,433,670 |
+| Without the spare's line | 2 s | 53 MB | 383,363 |
+| Without `--since` | 1 s | 52 MB | 349,418 |
+| With `--seed 2` | 202 s | 3,271 MB | 57,458,286 |
+| With no failures (`--calm-after 0`) | 232 s | 4,218 MB | 67,465,685 |
+| With a random day of that year on half of the invented lines | 82 s | 1,353 MB | 22,547,224 |
+
+With a day on all of the invented lines, it recalled 7,670 instruments in 0.2 s. Similar records
+with ten years of weekly lots were stopped after 250 s, at 4,691 MB.
+
+NOTES.md warns of days that come "each earlier than the last", and the first review's fourth gap
+called such input contrived. It counts as a bug now because nobody has to arrange the days that way.
+These records are ordinary, and nothing in them tells a user that one unused spare will cost minutes.
+
+### What else was tried
+- 5,000 random sets of records and options, against earlier builds. The trace and the summary were
+  the same, byte for byte, as before `--urgent` (c556296), and without days as before `--since`
+  (dafbd70). Making the standard urgent changed nothing, and nor did doubling and shuffling the
+  lines change the list.
+- The timing rules, in 15,000 of those traces. Every retry came when it was due, also after a
+  restart. Outages lasted 0.1 to 3 s, no fault struck after `--calm-after`, and an interrupted
+  recheck was taken up next, behind only the urgent one.
+- Records from a folder, a closed standard input, /dev/stdin and a file whose name isn't UTF-8. Other
+  ways to write `--since`, the longest `--delay`, a year of 100% loss or crashes, and `invent` at its
+  limits.
+- Other large shapes, without days: 3 million calibrations in one lab, 600,000 between two labs or
+  among 300,000, and one line 2 million times. Each took under 8 s, about as long as at c556296.
