@@ -338,6 +338,20 @@ test "a long arrow doesn't leave instruments out of a recall" with scenarios {
   })
 }
 
+test "a refusal names what's wrong with the line" with scenarios {
+  (input, number, words) = each(
+    ("a/x -> b/y on 2026-01-01 #yearly\n", 1, "#"),
+    ("a/x -> b/SN#123\n", 1, "#"),
+    ("a/x-->b/y\n", 1, "arrow"),
+    ("a/x -> b/y\n# note\rb/y -> c/z\n", 2, "carriage return"),
+  )
+  with_tool(() => {
+    ran = run_command("run - a/x", input)
+    expect ran.exit_code == 2 and ran.stdout == ""
+    expect ran.stderr.starts_with("recall: line {number}: ") and ran.stderr.contains(words)
+  })
+}
+
 test "bytes that aren't UTF-8 are refused in a name, and ignored in a comment" with scenarios {
   with_tool(() => {
     scenarios.write_file("latin1.txt", concat([
