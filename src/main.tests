@@ -352,6 +352,70 @@ test "a refusal names what's wrong with the line" with scenarios {
   })
 }
 
+// Each is a reason to refuse a line, and the first that applies is the one to give.
+table Reason      | words: Str {
+  carriage_return | "carriage return"
+  stray_hash      | "#"
+  touched_arrow   | "arrow"
+  wrong_day       | "date"
+  wrong_name      | "LAB/NAME"
+}
+
+// Ways to write each part of a line, some of which only look wrong.
+const references: List<(Text, Reason?)> = [
+  ("a/x", none),
+  ("\ra/x", none),
+  ("a/\rx", :carriage_return),
+  ("a/SN#1", :stray_hash),
+  ("x", :wrong_name),
+]
+
+const arrows: List<(Text, Reason?)> = [
+  ("->", none),
+  ("- -> -", none),
+  (" \r-> ", :carriage_return),
+  (" #-> ", :stray_hash),
+  ("-->", :touched_arrow),
+  (" <-> ", :touched_arrow),
+  (" ->> ", :touched_arrow),
+  ("\u{a0}-> ", :touched_arrow),
+]
+
+const instruments: List<(Text, Reason?)> = [
+  ("b/y", none),
+  ("b/y on 2026-01-01", none),
+  ("b/SN #1", :stray_hash),
+  ("b/y on 2026-02-30", :wrong_day),
+  ("b/y/z", :wrong_name),
+]
+
+const endings: List<(Text, Reason?)> = [
+  ("", none),
+  ("\r\r", none),
+  (" # SN#1 --> c/z", none),
+  (" # yearly\rb/y -> c/z", :carriage_return),
+  (" #yearly", :stray_hash),
+  ("# yearly", :stray_hash),
+]
+
+test "whatever is wrong with a line, its refusal gives just the first reason" with scenarios {
+  (reference, arrow) = (each(references), each(arrows))
+  with_tool(() => {
+    for instrument in instruments {
+      for ending in endings {
+        parts = [reference, arrow, instrument, ending]
+        line = parts.map(part => part.0).join("")
+        ran = run_command("run - s/std", input: "s/std -> a/x\n{line}\n")
+        reasons = Reason.all.filter(reason => parts.any(part => part.1 == reason))
+        expect Reason.all.filter(reason => ran.stderr.contains(reason.words))
+          == reasons.first_items(1)
+        expect ran.exit_code == if reasons.is_empty() { 0 } else { 2 }
+        expect reasons.is_empty() or ran.stderr.starts_with("recall: line 2: ")
+      }
+    }
+  })
+}
+
 test "bytes that aren't UTF-8 are refused in a name, and ignored in a comment" with scenarios {
   with_tool(() => {
     scenarios.write_file("latin1.txt", concat([
