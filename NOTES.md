@@ -53,7 +53,9 @@
 - A message takes 5 to 50 ms besides any delay, a recheck 50 to 500 ms, and a restart 0.1 to 3 s.
 - Names are case-sensitive, and have only ASCII letters, digits, `-`, `_` and `.`.
 - Lines end with LF or CR LF. A line with a lone CR inside it is refused, even if it's a comment.
+  One at either end of a line is just a space, and is never the reason for a refusal.
   In a comment, a form feed, a vertical tab, U+0085 and U+2028 are just text.
+- Beside a line's first `->`, anything but an ASCII letter, a digit or a space is a mark, even `é`.
 - In `b/SN # 123` the number is a comment, so `b/SN # 456` is the same instrument.
 - The records needn't show that they're whole. A file that's cut short is accepted if its last line
   still reads as a calibration, and a misspelled name is another instrument.

@@ -29,6 +29,9 @@ the arrow, so `a/x-->b/y` is refused too. For an instrument named `x-`, write `a
 A calibration may give its day before any comment, as in `a/x -> b/y on 2026-03-14 # yearly`. That
 has to be a real day in the years 0001 to 9999, written as YYYY-MM-DD.
 
+A refusal gives the line's number, and the first of these reasons that applies: a lone carriage
+return, a `#` that doesn't begin a comment, a mark that touches the arrow, and a bad day or name.
+
 `--since DAY` makes the standard suspect from that day on. A dated calibration then passes the
 recall on only if its reference is suspect from that day or an earlier one, and its instrument is
 suspect from the calibration's day. An undated one always passes it on, with its reference's day.

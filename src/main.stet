@@ -42,7 +42,7 @@ fn run(file: cli.FileOrDash, standard_name: Str, options: Run, faults: Faults) -
   }
 
   everyone = register.parse(contents.utf8_lossy()) catch line {
-    return io.report(2, "recall: line {line.number}: expected {line.problem.expected}")
+    return io.report(2, "recall: line {line.number}: {line.problem.message}")
   }
 
   standard = everyone.find(standard_name) else return refuse_unknown(standard_name)

@@ -326,15 +326,16 @@ test "a bad day after --since is refused" with scenarios {
 
 test "two instruments whose names differ after a # aren't recalled as one" with scenarios {
   with_tool(() => {
-    expect run_command("run - a/x", input: "a/x -> b/SN#123\na/x -> b/SN#456\n")
-      == refusal("line 1: expected LAB/NAME -> LAB/NAME")
+    expect run_command("run - a/x", input: "a/x -> b/SN#123\na/x -> b/SN#456\n") == refusal(
+      "line 1: remove the # from the name, or put a space on each side to begin a comment"
+    )
   })
 }
 
 test "a long arrow doesn't leave instruments out of a recall" with scenarios {
   with_tool(() => {
     expect run_command("run - b/y", input: "a/x-->b/y\nb/y-->c/z\n")
-      == refusal("line 1: expected LAB/NAME -> LAB/NAME")
+      == refusal("line 1: a mark touches the arrow; write just ->, with a space on each side")
   })
 }
 

@@ -8,9 +8,12 @@ part reading
 const name_bytes = ascii_set_where(c => c is 'a'..='z' | 'A'..='Z' | '0'..='9' | '-' | '_' | '.')
 const spaces = ascii_set_where(c => c.is_space())
 
-pub table Problem | expected: LogLine {
-  bad_calibration | "LAB/NAME -> LAB/NAME"
-  bad_day         | "a real date, as YYYY-MM-DD, after \"on\""
+pub table Problem | message: LogLine {
+  lone_cr         | "found a lone carriage return; remove it, or end the line with LF or CR LF"
+  stray_hash      | "remove the # from the name, or put a space on each side to begin a comment"
+  touched_arrow   | "a mark touches the arrow; write just ->, with a space on each side"
+  bad_calibration | "expected LAB/NAME -> LAB/NAME"
+  bad_day         | "expected a real date, as YYYY-MM-DD, after \"on\""
 }
 
 pub data BadLine { number: Int, problem: Problem }
@@ -35,14 +38,16 @@ pub fn parse(text: Str) -> Register {
     invariant register.is_reading_of(lines[..index])
 
     // An editor may show a lone CR as a line break, so a comment could hide the lines after it.
-    if line.trim().has('\r') {
-      fail BadLine { number: index + 1, problem: :bad_calibration }
-    }
+    if line.trim().has('\r') { fail BadLine { number: index + 1, problem: :lone_cr } }
 
     if line.cut('#').0.is_blank() { continue }
     content = without_comment(line)
     calibration = register.read_calibration(content) catch problem {
-      fail BadLine { number: index + 1, problem }
+      // A stray # spoils the name or the day that it's in, which may otherwise be good.
+      fail BadLine {
+        number: index + 1,
+        problem: if content.has('#') { :stray_hash } else { problem },
+      }
     }
 
     register.calibrations.push(calibration)
@@ -93,12 +98,8 @@ fn Register.read_calibration(edit self, line: Str) -> Calibration {
   claim if succeeds { @reads_as(line, result) }
 
   (before, some(after)) = line.cut_text("->") else fail Problem.bad_calibration
+  if is_mark(before.bytes.last()) or is_mark(after.bytes.first()) { fail Problem.touched_arrow }
   (name, day) = split_off_day(after.trim())
-  is_arrow_clear = before.bytes.last() is some(left)
-    and can_touch_arrow(left)
-    and after.bytes.first() is some(right)
-    and can_touch_arrow(right)
-  if not is_arrow_clear { fail Problem.bad_calibration }
   reference = @enter(before.trim()) else fail Problem.bad_calibration
   instrument = @enter(name) else fail Problem.bad_calibration
   Calibration { reference, instrument, day }
@@ -118,8 +119,10 @@ fn split_off_day(target: Str) -> (Str, Day?) {
   (name, day)
 }
 
-// A mark there could belong to the arrow or to the name, as in "a/x-->b/y".
-fn can_touch_arrow(c: u8) -> Bool { c.is_letter() or c.is_digit() or c.is_space() }
+// A mark beside the arrow could belong to it or to the name, as in "a/x-->b/y".
+fn is_mark(byte: u8?) -> Bool {
+  byte is some(c) and not (c.is_letter() or c.is_digit() or c.is_space())
+}
 
 fn Register.enter(edit self, full_name: Str) -> Instrument? {
   claim @extends(old self)

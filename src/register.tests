@@ -49,7 +49,6 @@ test "a missing or bad day is refused as one" {
     " 0000-12-31",
     " 2026-3-14",
     " 2026-03-14 yearly",
-    " 2026-03-14#yearly",
     " 2026-03-14 on 2026-03-15",
   )
   name = each("b/y", "b")
@@ -87,13 +86,15 @@ test "a # that may be part of a name is refused" {
     "a/x -> b/#123",
     "a/x -> b#2/y",
     "a/SN#123 -> b/y",
+    "a/x -> b/y on 2026-03-14#yearly",
+    "a/x -> b on 2026-03-14#yearly",
   )
-  expect parse("a/x -> b/y\n{line}\n") fails BadLine { number: 2, problem: :bad_calibration }
+  expect parse("a/x -> b/y\n{line}\n") fails BadLine { number: 2, problem: :stray_hash }
 }
 
 test "a comment can't hide lines that end with a lone CR" {
   hidden = each("# Mass\ra/x -> c/z", "b/y -> c/z # yearly\ra/x -> d/w\r")
-  expect parse("a/x -> b/y\n{hidden}") fails BadLine { number: 2, problem: :bad_calibration }
+  expect parse("a/x -> b/y\n{hidden}") fails BadLine { number: 2, problem: :lone_cr }
   expect parse("a/x -> b/y # yearly\r").calibrations == calibrations_of([(a0, b0)])
 }
 
@@ -125,7 +126,8 @@ test "however the arrow is drawn, no part of it ends up in a name" {
       if arrow == "->" {
         expect parse(line).full_name(a0) == "a/x" and parse(line).full_name(b0) == "b/y"
       } else {
-        expect parse(line) fails BadLine { number: 1, problem: :bad_calibration }
+        problem: Problem = if arrow.has('#') { :stray_hash } else { :touched_arrow }
+        expect parse(line) fails BadLine { number: 1, problem }
       }
     }
   }
