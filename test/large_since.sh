@@ -27,8 +27,9 @@ model() {
 }
 
 # Takes the day, and then any options. No recall here needs more than a few seconds of CPU.
+cpu_seconds=30
 check_recall() {
-  (ulimit -t 30; exec "$PROGRAM" run records a/std --since "$@" --list) > list
+  (ulimit -t $cpu_seconds; exec "$PROGRAM" run records a/std --since "$@" --list) > list
   model "$1" | cmp - list
   test "$(wc -l < list)" -gt 10000
 }
@@ -63,12 +64,24 @@ awk "$day"' BEGIN {
 }' >> records
 check_recall 2000-01-01
 
+chain_from_x() {
+  echo "hub/x -> hub/link0"
+  awk 'BEGIN { for (n = 0; n < 20000; n++) print "hub/link" n " -> hub/link" (n + 1) }'
+}
+
 echo "Ever earlier days, all of which reach a long undated chain in the same lab"
-ever_earlier hub > records
-echo "hub/x -> hub/link0" >> records
-awk 'BEGIN { for (n = 0; n < 20000; n++) print "hub/link" n " -> hub/link" (n + 1) }' >> records
+{ ever_earlier hub; chain_from_x; } > records
 check_recall 2000-01-01
 
 echo "The same, with an urgent instrument at the chain's end, which those days mustn't be hurried for"
 echo "hub/link20000 -> hub/balance on 2100-01-01" >> records
+check_recall 2000-01-01 --urgent hub/balance
+
+# The rest take a small part of a second, unless each day runs down the whole chain.
+cpu_seconds=5
+
+echo "The same, with an urgent instrument that those days can't reach"
+{ ever_earlier hub; chain_from_x; } > records
+echo "a/std -> hub/w on 2100-01-02" >> records
+echo "hub/w -> hub/balance on 2100-01-01" >> records
 check_recall 2000-01-01 --urgent hub/balance
