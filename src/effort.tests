@@ -1,0 +1,51 @@
+// Each earlier day that a lab passes on may go all the way down the records again. These tests
+// count how often that happens, in records that could bring many such days.
+import ./cluster { Cluster }
+import ./days { Day }
+import ./faults { Faults }
+import ./records { Calibration, Instrument, Lab }
+import ./samples { a0, b0, b1, c0, calibrations_of, dated, standard }
+import ./simulation { Simulation }
+
+// How many days the labs pass on from `suspect`, which has to have one customer.
+fn days_passed_on(suspect: Instrument, take cluster: Cluster, seed: u64) -> Int {
+  var simulation = Simulation(cluster, Faults { calm_after: 0s }, seed), count = 0
+  while simulation.step() {
+    count += simulation.events.count(
+      event => event is :sent(:notice(notice)) and notice.suspect == suspect
+    )
+  }
+
+  count
+}
+
+fn several(count: Size, lab: Lab, first_serial: Size) -> List<Instrument> {
+  List.filled_by(count, n => Instrument { lab, serial: first_serial + n })
+}
+
+fn chain(instruments: [Instrument]) -> List<Calibration> {
+  calibrations_of(List.filled_by(instruments.size - 1, n => (instruments[n], instruments[n + 1])))
+}
+
+test "a busy lab passes on few of many earlier days, wherever its urgent instrument is" {
+  // Forty steps give b0 the days from 50 down to 11, while its lab has pipettes to recheck.
+  steps = several(40, lab: each(0, 1), first_serial: 100)
+  (middle, last, weights) = (
+    Instrument { lab: 1, serial: 2 },
+    Instrument { lab: 1, serial: 3 },
+    Instrument { lab: 1, serial: 4 },
+  )
+  var calibrations = chain([a0] + steps) + chain([b0, middle, last, c0])
+  for n, step in steps { calibrations += dated([(step, b0, 50 - n)]) }
+  calibrations += dated(several(150, lab: 1, first_serial: 200).map(pipette => (a0, pipette, 99)))
+
+  reference = each(a0, b0, middle, last)
+  days: List<Day?> = [none, 5, 30, 60, 70]
+  calibrations += [
+    Calibration { reference, instrument: weights, day: each(days) },
+    Calibration { reference: weights, instrument: b1, day: each(days) },
+  ]
+
+  // One after the recheck, one for each of those two calibrations, and the earliest.
+  expect 1 <= days_passed_on(last, Cluster(3, calibrations, standard, urgent: b1), seed: 1) <= 4
+}
