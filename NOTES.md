@@ -36,9 +36,12 @@
   and isn't rechecked.
 - Only the last `--urgent` is looked up in the records, and an unknown standard is reported first.
 - An earlier day for a rechecked instrument is passed on once the lab has no recheck waiting, or at
-  once if it might recall the lab's urgent instrument. That takes no time. A customer is notified
-  again only if the day is news for its calibrations, so its last notice may not give the
-  instrument's earliest day.
+  once if it might recall the lab's urgent instrument or one that leads to it. That takes no time. A
+  customer is notified again only if the day is news for its calibrations, so its last notice may
+  not give the instrument's earliest day.
+- A day counts as one that might do so if its own instrument leads to the urgent one, and it moves
+  back past the date of a calibration among those that hasn't yet passed the recall on. No day is
+  hurried once the urgent instrument is recalled.
 - Each earlier day goes down an instrument's undated calibrations again. So if many days come one
   after another, each earlier than the last, a run's time grows with the days times those
   calibrations.

@@ -9,6 +9,7 @@
 // A restart needs no rule of its own, since those last three pick up whatever was interrupted.
 import ./backlog { Backlog }
 import ./days { Day }
+import ./leaders { Leaders }
 import ./records { Instrument, Lab, Records, Suspicion }
 
 part steps
@@ -45,6 +46,7 @@ pub type Node {
   pub readonly lab: Lab,
   pub readonly records: Records,
   pub readonly urgent: Instrument?,  // the lab's own instrument that can't wait
+  pub readonly leaders: Leaders,
   pub readonly role: Role = :idle,
   pub readonly heard: Suspects = Map(),       // named in notices, and looked up in the records
   pub readonly waiting: Suspects = Map(),     // recalled, and not yet rechecked
@@ -52,16 +54,11 @@ pub type Node {
   pub readonly backlog: Backlog = Backlog(),  // earlier days that came after the recheck
   pub readonly unanswered: Set<Notice> = Set(),
   pub readonly has_announced: Bool = false,
-  // The latest day on which `urgent` was calibrated from a rechecked instrument.
-  urgent_calibrated_on: Day? = none,
 }
-  claim every day: Day {
-    if @was_urgent_calibrated_on(day) { @urgent_calibrated_on is some(last) and day <= last }
-  }
 
 // A lab that hasn't heard of the recall.
 pub fn Node.new(lab: Lab, take records: Records, urgent: Instrument? = none) -> Node {
-  Node { lab, records, urgent }
+  Node { lab, leaders: Leaders(urgent, records), records, urgent }
 }
 
 // The lab that has found its standard to be wrong.
@@ -70,7 +67,8 @@ pub fn Node.originate(
   take records: Records,
   urgent: Instrument? = none,
 ) -> Node {
-  var node = Node { lab: standard.instrument.lab, records, urgent, role: :origin }
+  var node = Node(standard.instrument.lab, records, urgent)
+  node.role = :origin
   node.waiting[standard.instrument] = standard.since
   node
 }
@@ -97,19 +95,19 @@ pub fn Node.next_earlier_day(self) -> Suspicion? {
     @backlog.is_empty() or not @waiting.is_empty()
   }
 
-  claim if result is none { not @holds_back_urgent() }
+  claim if result is none and @is_consistent() { not @holds_back_urgent() }
 
-  if @waiting.is_empty() or @backlog_may_recall_urgent() { @backlog.earliest() } else { none }
+  first = try @backlog.first()
+  if @waiting.is_empty() or (@awaits_urgent() and @backlog.is_hurried(first)) {
+    first
+  } else {
+    none
+  }
 }
 
-// No calibration makes a day earlier, so a day after `urgent_calibrated_on` can't recall it.
-fn Node.backlog_may_recall_urgent(self) -> Bool {
-  @urgent is some(urgent)
-    and not @waiting.has(urgent)
-    and not @rechecked.has(urgent)
-    and @urgent_calibrated_on is some(day)
-    and @backlog.earliest() is some(suspicion)
-    and suspicion.since <= day
+// Whether the lab has an urgent instrument that the recall hasn't reached.
+fn Node.awaits_urgent(self) -> Bool {
+  @urgent is some(urgent) and not @waiting.has(urgent) and not @rechecked.has(urgent)
 }
 
 // Returns the messages to send.
@@ -192,7 +190,7 @@ fn Node.pass_on(edit self, suspicion: Suspicion) -> List<Message> {
     rechecked: @rechecked,
     backlog: @backlog,
     unanswered: @unanswered,
-    urgent_calibrated_on: @urgent_calibrated_on,
+    leaders: @leaders,
   })
 
   claim takes_in(old @rechecked, suspicion, @rechecked)
@@ -206,15 +204,9 @@ fn Node.pass_on(edit self, suspicion: Suspicion) -> List<Message> {
     @has_only_news_queued()
   }
 
-  // This searches the instrument's calibrations, so it isn't done again for each earlier day.
-  if @urgent is some(urgent)
-      and not @rechecked.has(suspicion.instrument)
-      and @records.last_day(suspicion.instrument, urgent) is some(day) {
-    @urgent_calibrated_on = max(day, @urgent_calibrated_on else day)
-  }
-
   found = @records.look_up(suspicion, known: @rechecked.get(suspicion.instrument))
   @rechecked[suspicion.instrument] = suspicion.since
+  @leaders.follow(suspicion.instrument, found)
   @recall_own_instruments(found)
   @notify_customers(suspicion, found)
 }
@@ -233,7 +225,9 @@ fn Node.recall_own_instruments(edit self, found: [Suspicion]) {
     Suspicion { since, instrument } = suspicion
     if instrument.lab != @lab { continue }
     if @rechecked.get(instrument) is some(known) {
-      if since < known { @backlog.add(suspicion) }
+      if since < known {
+        @backlog.add(suspicion, @leaders.may_recall_more(suspicion, known))
+      }
     } else if is_news(since, @waiting.get(instrument)) {
       @waiting[instrument] = since
     }

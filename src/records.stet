@@ -73,14 +73,20 @@ pub fn Records.look_up(self, from: Suspicion, known: Day?) -> List<Suspicion> {
   found
 }
 
-// The latest day on which `instrument` was calibrated from `reference`, if any is on file.
-pub fn Records.last_day(self, reference: Instrument, instrument: Instrument) -> Day? {
-  claim if result is some(last) { @show(reference, instrument, last) }
-  claim every day: Day {
-    if @show(reference, instrument, day) { result is some(last) and day <= last }
+// The calibrations on file that have both ends at `lab`.
+pub fn Records.within(self, lab: Lab) -> List<Calibration> {
+  var found = List<Calibration>()
+  for reference, instruments in @undated {
+    for instrument in instruments { found.push(Calibration { reference, instrument }) }
   }
 
-  @dated_from(reference).last_where(each => each.instrument == instrument)?.since
+  for reference, suspicions in @dated {
+    for to in suspicions {
+      found.push(Calibration { reference, instrument: to.instrument, day: to.since })
+    }
+  }
+
+  found.filter(each => each.reference.lab == lab and each.instrument.lab == lab)
 }
 
 fn count_before(suspicions: [Suspicion], day: Day) -> Size {

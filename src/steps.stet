@@ -84,22 +84,26 @@ pub spec fn Node.is_for_customer(self, notice: Notice) -> Bool {
   }
 }
 
-// Whether the urgent instrument was calibrated on that day from one that has been rechecked.
-spec fn Node.was_urgent_calibrated_on(self, day: Day) -> Bool {
-  @urgent is some(urgent) and any reference: Instrument {
-    @rechecked.has(reference) and @records.show(reference, urgent, day)
-  }
+// Whether an earlier day that the lab has still to pass on leads to the suspicion, by at most
+// `links` of its calibrations, each from an instrument that has been rechecked.
+spec fn Node.holds_back_within(self, suspicion: Suspicion, links: Int) -> Bool {
+  @backlog.has(suspicion)
+    or (links > 0 and any from: Suspicion {
+      @rechecked.has(from.instrument)
+        and @is_affected(suspicion, from)
+        and @holds_back_within(from, links - 1)
+    })
 }
 
-// The urgent instrument hasn't been queued, and the lab has still to pass on a day that's early
-// enough for such a calibration.
+spec data Reach { since: Day, links: Int }
+
+// The urgent instrument would be queued if the lab passed on all of its earlier days.
 pub spec fn Node.holds_back_urgent(self) -> Bool {
   @urgent is some(urgent)
     and not @waiting.has(urgent)
     and not @rechecked.has(urgent)
-    and any earlier: Suspicion {
-      @backlog.has(earlier)
-        and any day: Day { earlier.since <= day and @was_urgent_calibrated_on(day) }
+    and any reach: Reach {
+      @holds_back_within(Suspicion { since: reach.since, instrument: urgent }, reach.links)
     }
 }
 
