@@ -236,6 +236,39 @@ test "an earlier day that comes by a longer path recalls more" with scenarios {
   })
 }
 
+test "the earliest of several working standards gives a loop its day" with scenarios {
+  input = """
+    lab1/g -> lab2/g
+    lab2/g -> lab3/g
+    lab3/g -> lab2/g
+    lab3/g -> end/x on 2026-01-02
+    maker/std -> maker/w1 on 2026-01-02
+    maker/w1 -> lab1/g
+    maker/std -> maker/w2 on 2026-01-03
+    maker/w2 -> lab2/g
+    maker/std -> maker/w3 on 2026-01-04
+    maker/w3 -> lab3/g
+    maker/std -> maker/spare on 2026-01-01
+
+    """
+  expected = """
+    end/x since 2026-01-02
+    lab1/g since 2026-01-02
+    lab2/g since 2026-01-02
+    lab3/g since 2026-01-02
+    maker/spare since 2026-01-01
+    maker/std since 2026-01-01
+    maker/w1 since 2026-01-02
+    maker/w2 since 2026-01-03
+    maker/w3 since 2026-01-04
+
+    """
+  command = "run - maker/std --since 2026-01-01 --list"
+  with_tool(() => {
+    expect run_command(command, input) == CommandResult { stdout: expected }
+  })
+}
+
 test "an undated calibration passes on its reference's day" with scenarios {
   input = """
     a/std -> b/x on 2026-05-01

@@ -40,6 +40,31 @@ echo "A tangle, in which half of the calibrations have a day"
   { print $0 (NR % 2 ? " on " day(NR * 7919 % 3360) : "") }' > records
 check_recall 2003-01-01
 
+# Prints a spare, and $1 working standards that are $2 days apart, each of which serves one lab.
+working_standards() {
+  awk -v count="$1" -v gap="$2" "$day"' BEGIN {
+    for (n = 1; n <= count; n++) {
+      print "a/std -> a/w" n " on " day(n * gap)
+      print "a/w" n " -> lab" n "/gauge1"
+    }
+    print "a/std -> a/spare on " day(0)
+  }'
+}
+
+echo "A year of daily standards that lead into an undated tangle"
+"$PROGRAM" invent --labs 1000 --instruments 20 --calibrations 100000 > tangle
+{ cat tangle; working_standards 365 1; } > records
+check_recall 2000-01-01
+
+echo "Ten years of weekly standards"
+{ cat tangle; working_standards 520 7; } > records
+check_recall 2000-01-01 --seed 2
+
+echo "The daily standards, with half of the tangle dated within that year"
+awk "$day"' { print $0 (NR % 2 ? " on " day(NR * 7919 % 365) : "") }' tangle > records
+working_standards 365 1 >> records
+check_recall 2000-01-01
+
 echo "One customer with many instruments, each with its own day"
 awk "$day"' BEGIN {
   for (n = 0; n < 500000; n++) print "a/std -> fleet/meter" n " on " day(500000 - n)
