@@ -1,10 +1,11 @@
 // Each earlier day that a lab passes on may go all the way down the records again. These tests
 // count how often that happens, in records that could bring many such days.
+import random
 import ./cluster { Cluster }
 import ./days { Day }
 import ./faults { Faults }
 import ./records { Calibration, Instrument, Lab }
-import ./samples { a0, b0, b1, c0, calibrations_of, dated, standard }
+import ./samples { a0, a1, b0, b1, c0, calibrations_of, dated, standard }
 import ./simulation { Simulation }
 
 // How many days the labs pass on from `suspect`, which has to have one customer.
@@ -48,4 +49,34 @@ test "a busy lab passes on few of many earlier days, wherever its urgent instrum
 
   // One after the recheck, one for each of those two calibrations, and the earliest.
   expect 1 <= days_passed_on(last, Cluster(3, calibrations, standard, urgent: b1), seed: 1) <= 4
+}
+
+type Order = earliest_first | latest_first | shuffled
+
+test "few of a maker's 200 days are passed on, wherever they're written and in any order" (
+  seed: u64,
+) {
+  var days = List<Day>(), rng = random.new(seed)
+  for day in 1..=200 { days.push(day) }
+  match each(Order.all) {
+    :earliest_first => {}
+    :latest_first => days.reverse()
+    :shuffled => rng.shuffle(edit days)
+  }
+
+  // Each working standard reaches b0 through a dealer, and one of the three links has its day.
+  dated_link = each(0..3)
+  var calibrations = calibrations_of([(b0, c0)])
+  for n, day in days {
+    var links =
+      chain([a0, Instrument { lab: 0, serial: n + 2 }, Instrument { lab: 3, serial: n }, b0])
+    links[dated_link].day = day
+    calibrations += links
+  }
+
+  has_spare = each(false, true)
+  if has_spare { calibrations += dated([(a0, a1, 0)]) }
+
+  // In a random order, about six of the days would be the earliest so far.
+  expect 1 <= days_passed_on(b0, Cluster(4, calibrations, standard), seed) <= 25
 }
