@@ -31,7 +31,8 @@
   is taken up after the restart, and counts once.
 - A calibration is on file at both labs that took part, and their copies agree.
 - A lab rechecks one instrument at a time, and passes the recall on from it once that's saved. Its
-  queue isn't first come, first served.
+  queue isn't first come, first served. With `--since`, the earliest day goes first, and instruments
+  with the same day go in a mixed order that the seed doesn't change.
 - Being urgent doesn't recall an instrument. One that's on record but doesn't trace back is accepted,
   and isn't rechecked.
 - Only the last `--urgent` is looked up in the records, and an unknown standard is reported first.
@@ -42,9 +43,6 @@
 - A day counts as one that might do so if its own instrument leads to the urgent one, and it moves
   back past the date of a calibration among those that hasn't yet passed the recall on. No day is
   hurried once the urgent instrument is recalled.
-- Each earlier day goes down an instrument's undated calibrations again. So if many days come one
-  after another, each earlier than the last, a run's time grows with the days times those
-  calibrations.
 - With `--since`, the trace lines about a recheck or about taking a parent give no day.
 - A notice that's being held is retried like a lost one, so in a chain of labs the retries grow with
   the square of its length.

@@ -54,6 +54,14 @@ Time is simulated, a seed always gives the same run, and failures stop after 60 
     tmp/main run examples/mass.txt national/kilogram --loss 50 --crash 20 --seed 7 --trace
     tmp/main invent --labs 50 --calibrations 500 | tmp/main run - lab1/gauge1
 
+### Records that are slow
+With `--since`, each earlier day that's passed on goes down the instrument's undated calibrations
+again. Labs recheck their earliest days first, so there are usually few. But a run's time and memory
+grow with the days times those calibrations if hundreds of days reach an idle lab one after another,
+each earlier than the last. That takes records in which the earlier a day is, the later the recall
+finds it, as in a long chain whose every step calibrates one instrument a day earlier than the step
+before.
+
 ## A node's rules
 These are in src/node.stet. There are two messages: a *notice* that an instrument is suspect from
 some day, and its *acknowledgement*. A node saves its parent, its waiting and finished rechecks with

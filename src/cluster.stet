@@ -129,7 +129,7 @@ pub fn Cluster.finish_recheck(edit self, instrument: Instrument) -> List<Message
 
   lab = instrument.lab
   messages = @nodes[lab].finish_recheck(instrument)
-  spec done = Suspicion { since: (old @nodes)[lab].waiting[instrument], instrument }
+  spec done = Suspicion { since: (old @nodes)[lab].waiting.days[instrument], instrument }
   proof suspicion_spreads(@calibrations, @standard, done)
   proof passing_is_honest(old @nodes[lab], done, @nodes[lab], @sent, messages, @nodes.size)
   proof passing_does_work(@calibrations, @standard, old @nodes, done, @nodes[lab], messages)

@@ -15,7 +15,7 @@ fn Cluster.next_states(self) -> List<Cluster> {
     states.push(next)
   }
 
-  for instrument in @nodes.flat_map(node => node.waiting.keys()) {
+  for instrument in @nodes.flat_map(node => node.waiting.days.keys()) {
     var next = self
     _ = next.finish_recheck(instrument)
     states.push(next)
@@ -39,7 +39,7 @@ fn Cluster.fingerprint(self) -> List<Text> {
   for node in @nodes {
     facts.push("{node.lab} {node.role} {node.has_announced}")
     facts += node.heard.map((instrument, day) => "{node.lab} heard {instrument} {day}")
-    facts += node.waiting.map((instrument, day) => "waiting {instrument} {day}")
+    facts += node.waiting.days.map((instrument, day) => "waiting {instrument} {day}")
     facts += node.backlog.days.map((instrument, day) => "backlog {instrument} {day}")
     facts += node.unanswered.map(notice => "unanswered {notice}")
   }

@@ -108,7 +108,7 @@ pub spec fn Cluster.would_overtake_urgent(self, instrument: Instrument) -> Bool 
     and instrument != urgent
     and instrument.lab == urgent.lab
     and @nodes.get(urgent.lab) is some(node)
-    and (node.waiting.has(urgent) or node.holds_back_urgent())
+    and (node.waiting.days.has(urgent) or node.holds_back_urgent())
 }
 
 // A step changes no other lab's node, and sends nothing in another lab's name.

@@ -1,7 +1,7 @@
 import cli
 import io
 import ./cluster { Cluster }
-import ./days { GivenDay, first_day }
+import ./days { GivenDay, always }
 import ./faults { Faults }
 import ./invent { Plan }
 import ./records { Instrument, Suspicion, without_days }
@@ -65,12 +65,12 @@ fn start_recall(
   since: GivenDay?,
   urgent: Instrument?,
 ) -> Cluster {
-  suspicion = Suspicion { since: since?.day_number() else first_day, instrument: standard }
+  suspicion = Suspicion { since: since?.day_number() else always, instrument: standard }
   if since is not none {
     return Cluster(everyone.lab_count(), everyone.calibrations, suspicion, urgent)
   }
 
-  // The first day alone wouldn't lift the limits, since a dated calibration passes on its own day.
+  // An early day alone wouldn't lift the limits, since a dated calibration passes on its own day.
   Cluster(everyone.lab_count(), without_days(everyone.calibrations), suspicion, urgent)
 }
 

@@ -176,6 +176,33 @@ test "without --since, days limit nothing" with scenarios {
   })
 }
 
+test "without --since, days don't change the order of a lab's rechecks" with scenarios {
+  input = """
+    a/std -> a/v on 2026-01-03
+    a/std -> a/w on 2026-01-01
+    a/std -> a/x on 2026-01-04
+    a/std -> a/y on 2026-01-02
+    a/y -> a/z
+
+    """
+  expected = """
+    Rechecked 6 of 6 on record:
+       0.367s  a/std
+       0.651s  a/v
+       0.959s  a/y
+       1.185s  a/x
+       1.549s  a/z
+       1.663s  a/w
+    Messages: 0 sent, 0 retried, 0 lost, 0 repeated
+    Crashes: 0, of which 0 interrupted a recheck
+    a announced completion at 1.663s
+
+    """
+  with_tool(() => {
+    expect run_command("run - a/std --calm-after 0", input) == CommandResult { stdout: expected }
+  })
+}
+
 test "a dated calibration passes the recall on only from its reference's day on" with scenarios {
   input = """
     national/kg -> east/weights on 2026-02-28

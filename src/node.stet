@@ -7,9 +7,9 @@
 // - keep passing on `next_earlier_day()` while there is one;
 // - keep resending each notice in `unanswered`, at the waits that are given below.
 // A restart needs no rule of its own, since those last three pick up whatever was interrupted.
-import ./backlog { Backlog }
 import ./days { Day }
 import ./leaders { Leaders }
+import ./queue { Queue }
 import ./records { Instrument, Lab, Records, Suspicion }
 
 part steps
@@ -48,10 +48,10 @@ pub type Node {
   pub readonly urgent: Instrument?,  // the lab's own instrument that can't wait
   pub readonly leaders: Leaders,
   pub readonly role: Role = :idle,
-  pub readonly heard: Suspects = Map(),       // named in notices, and looked up in the records
-  pub readonly waiting: Suspects = Map(),     // recalled, and not yet rechecked
-  pub readonly rechecked: Suspects = Map(),   // with the earliest day that has been passed on
-  pub readonly backlog: Backlog = Backlog(),  // earlier days that came after the recheck
+  pub readonly heard: Suspects = Map(),      // named in notices, and looked up in the records
+  pub readonly waiting: Queue = Queue(),     // recalled, and not yet rechecked
+  pub readonly rechecked: Suspects = Map(),  // with the earliest day that has been passed on
+  pub readonly backlog: Queue = Queue(),     // earlier days that came after the recheck
   pub readonly unanswered: Set<Notice> = Set(),
   pub readonly has_announced: Bool = false,
 }
@@ -69,7 +69,7 @@ pub fn Node.originate(
 ) -> Node {
   var node = Node(standard.instrument.lab, records, urgent)
   node.role = :origin
-  node.waiting[standard.instrument] = standard.since
+  node.waiting.add(standard, is_hurried: false)
   node
 }
 
@@ -77,12 +77,13 @@ pub fn Node.has_work(self) -> Bool {
   not @waiting.is_empty() or not @backlog.is_empty() or not @unanswered.is_empty()
 }
 
+// Early days go first, or each day in turn could run through all the labs downstream.
 pub fn Node.next_recheck(self) -> Instrument? {
-  claim if result is some(instrument) { @waiting.has(instrument) } else { @waiting.is_empty() }
-  claim if @urgent is some(urgent) and @waiting.has(urgent) { result == urgent }
+  claim if result is some(instrument) { @waiting.days.has(instrument) } else { @waiting.is_empty() }
+  claim if @urgent is some(urgent) and @waiting.days.has(urgent) { result == urgent }
 
-  if @urgent is some(urgent) and @waiting.has(urgent) { return urgent }
-  if @waiting.is_empty() { none } else { @waiting.key_at(0) }
+  if @urgent is some(urgent) and @waiting.days.has(urgent) { return urgent }
+  @waiting.first()?.instrument
 }
 
 // Any order would be right. But a recheck may bring a still earlier day, so rechecks go first, and
@@ -107,7 +108,7 @@ pub fn Node.next_earlier_day(self) -> Suspicion? {
 
 // Whether the lab has an urgent instrument that the recall hasn't reached.
 fn Node.awaits_urgent(self) -> Bool {
-  @urgent is some(urgent) and not @waiting.has(urgent) and not @rechecked.has(urgent)
+  @urgent is some(urgent) and not @waiting.days.has(urgent) and not @rechecked.has(urgent)
 }
 
 // Returns the messages to send.
@@ -124,14 +125,14 @@ pub fn Node.receive(edit self, message: Message) -> List<Message> {
 
 // Records a recheck, and passes the recall on from that instrument. Returns the messages to send.
 pub fn Node.finish_recheck(edit self, instrument: Instrument) -> List<Message> {
-  require @waiting.has(instrument)
+  require @waiting.days.has(instrument)
 
-  spec done = Suspicion { since: (old @waiting)[instrument], instrument }
+  spec done = Suspicion { since: (old @waiting).days[instrument], instrument }
   claim if (old self).is_consistent() { is_passing_step(old self, done, self, result) }
 
-  since = @waiting[instrument]
-  @waiting.swap_remove(instrument)
-  notices = @pass_on(Suspicion { since, instrument })
+  suspicion = Suspicion { since: @waiting.days[instrument], instrument }
+  @waiting.remove(suspicion)
+  notices = @pass_on(suspicion)
   prove if (old self).is_consistent() { @has_followed(@rechecked) } by {
     news_is_enough(old self, old @rechecked, done, self, @rechecked)
   }
@@ -199,7 +200,7 @@ fn Node.pass_on(edit self, suspicion: Suspicion) -> List<Message> {
   claim notifies_customers(old self, suspicion, self, result)
   claim every message in result { message is :notice(_) }
   claim if (old self).has_only_news_queued()
-      and not (old @waiting).has(suspicion.instrument)
+      and not (old @waiting).days.has(suspicion.instrument)
       and not (old @backlog).days.has(suspicion.instrument) {
     @has_only_news_queued()
   }
@@ -228,8 +229,8 @@ fn Node.recall_own_instruments(edit self, found: [Suspicion]) {
       if since < known {
         @backlog.add(suspicion, @leaders.may_recall_more(suspicion, known))
       }
-    } else if is_news(since, @waiting.get(instrument)) {
-      @waiting[instrument] = since
+    } else {
+      @waiting.add(suspicion, is_hurried: false)
     }
   }
 }

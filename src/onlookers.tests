@@ -94,7 +94,7 @@ fn Retries.begin_wait(edit self, notice: Notice, now: Duration, earlier_waits: S
 // Whether the instrument is in the queue, or would be if the lab passed on all of its earlier days.
 fn is_waiting_at(take node: Node, instrument: Instrument) -> Bool {
   while node.backlog.first() is some(suspicion) { _ = node.pass_on_earlier_day(suspicion) }
-  node.waiting.has(instrument)
+  node.waiting.days.has(instrument)
 }
 
 data Recheck { instrument: Instrument, since: Duration }

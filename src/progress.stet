@@ -156,7 +156,7 @@ proof fn receiving_adds_no_work(
       }
     }
     :notice(notice) => if after.role != nodes[lab].role {
-      queue = if after.waiting.is_empty() { after.backlog.days } else { after.waiting }
+      queue = if after.waiting.is_empty() { after.backlog.days } else { after.waiting.days }
       to = Suspicion { since: queue.value_at(0), instrument: queue.key_at(0) }
       prove after.has_to_pass_on(to) and not nodes[lab].has_recalled(to)
       prove nodes[lab].is_affected(to, notice.suspicion())

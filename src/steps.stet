@@ -38,7 +38,7 @@ pub spec fn Node.is_consistent(self) -> Bool {
 // A lab queues only its own instruments: for a first recheck, or with a day that's earlier.
 spec fn Node.has_only_news_queued(self) -> Bool {
   (every instrument: Instrument {
-    if @waiting.has(instrument) { instrument.lab == @lab and not @rechecked.has(instrument) }
+    if @waiting.days.has(instrument) { instrument.lab == @lab and not @rechecked.has(instrument) }
   })
     and every instrument: Instrument {
       if @backlog.days.get(instrument) is some(since) {
@@ -49,12 +49,14 @@ spec fn Node.has_only_news_queued(self) -> Bool {
 
 // The lab knows of this suspicion, or of an earlier day for its instrument.
 pub spec fn Node.has_recalled(self, suspicion: Suspicion) -> Bool {
-  covers(@waiting, suspicion) or covers(@rechecked, suspicion) or covers(@backlog.days, suspicion)
+  covers(@waiting.days, suspicion)
+    or covers(@rechecked, suspicion)
+    or covers(@backlog.days, suspicion)
 }
 
 // The lab has still to pass this on, after a recheck or without one.
 pub spec fn Node.has_to_pass_on(self, suspicion: Suspicion) -> Bool {
-  lists(@waiting, suspicion) or @backlog.has(suspicion)
+  @waiting.has(suspicion) or @backlog.has(suspicion)
 }
 
 // The lab has a recheck to do, or an earlier day to pass on.
@@ -100,7 +102,7 @@ spec data Reach { since: Day, links: Int }
 // The urgent instrument would be queued if the lab passed on all of its earlier days.
 pub spec fn Node.holds_back_urgent(self) -> Bool {
   @urgent is some(urgent)
-    and not @waiting.has(urgent)
+    and not @waiting.days.has(urgent)
     and not @rechecked.has(urgent)
     and any reach: Reach {
       @holds_back_within(Suspicion { since: reach.since, instrument: urgent }, reach.links)

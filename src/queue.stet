@@ -1,0 +1,103 @@
+// Suspicions that come out in order of their days, with any that are hurried ahead of the rest.
+// Each instrument keeps only its earliest.
+import random
+import sorted { SortedMap }
+import ./days { Day, always }
+import ./records { Instrument, Suspicion }
+
+// Turns are taken in the order of these fields.
+data Turn { can_wait: Bool, since: Day, lot: u64, instrument: Instrument }
+
+Turn is Ordered
+
+// Instruments with the same day go by lot. They may lead to different days further on, and in the
+// order of the records each of those could be earlier than the last. By lot, few are.
+fn turn_of(suspicion: Suspicion, can_wait: Bool) -> Turn {
+  Suspicion { since, instrument } = suspicion
+  var rng = random.new(instrument.serial)
+  Turn { can_wait, since, lot: rng.next(), instrument }
+}
+
+// Without days there's nothing to sort, so only hurried instruments have turns. The others come out
+// in the order of `days`.
+pub type Queue { pub readonly days: Map<Instrument, Day>, turns: SortedMap<Turn, ()> }
+  claim @turns.is_valid()
+  claim every turn: Turn {
+    suspicion = Suspicion { since: turn.since, instrument: turn.instrument }
+    if @turns.has(turn) {
+      @has(suspicion) and turn == turn_of(suspicion, turn.can_wait)
+    }
+  }
+
+Queue is Equal {
+  fn equals(self, other: Queue) -> Bool {
+    @days == other.days and @turns.keys() == other.turns.keys()
+  }
+}
+
+pub fn Queue.new() -> Queue {
+  claim result.is_empty()
+
+  Queue { days: Map(), turns: SortedMap.new() }
+}
+
+pub fn Queue.has(self, suspicion: Suspicion) -> Bool {
+  @days.get(suspicion.instrument) == suspicion.since
+}
+
+pub fn Queue.is_hurried(self, suspicion: Suspicion) -> Bool {
+  @turns.has(turn_of(suspicion, can_wait: false))
+}
+
+pub fn Queue.is_empty(self) -> Bool { @days.is_empty() }
+
+pub fn Queue.first(self) -> Suspicion? {
+  claim if result is some(found) { @has(found) } else { @is_empty() }
+
+  if @turns.first()?.key is some(turn) {
+    return Suspicion { since: turn.since, instrument: turn.instrument }
+  }
+
+  if @is_empty() {
+    none
+  } else {
+    Suspicion { since: @days.value_at(0), instrument: @days.key_at(0) }
+  }
+}
+
+pub fn Queue.add(edit self, suspicion: Suspicion, is_hurried: Bool) {
+  claim not @is_empty()
+  claim every each: Instrument {
+    if each == suspicion.instrument {
+      @days.get(each) == min(suspicion.since, (old @days).get(each) else suspicion.since)
+    } else {
+      @days.get(each) == (old @days).get(each)
+    }
+  }
+
+  Suspicion { since, instrument } = suspicion
+  if @days.get(instrument) is some(known) {
+    if known <= since { return }
+    remove_turn(edit @turns, Suspicion { since: known, instrument })
+  }
+
+  @days[instrument] = since
+  if is_hurried or since != always { _ = @turns.put(turn_of(suspicion, not is_hurried), ()) }
+}
+
+pub fn Queue.remove(edit self, suspicion: Suspicion) {
+  require @has(suspicion)
+
+  claim every each: Instrument {
+    @days.get(each) == if each == suspicion.instrument { none } else { (old @days).get(each) }
+  }
+
+  @days.swap_remove(suspicion.instrument)
+  remove_turn(edit @turns, suspicion)
+}
+
+fn remove_turn(edit turns: SortedMap<Turn, ()>, suspicion: Suspicion) {
+  if turns.is_empty() { return }
+  _ = turns.remove(turn_of(suspicion, can_wait: false))
+  _ = turns.remove(turn_of(suspicion, can_wait: true))
+}
