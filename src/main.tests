@@ -579,6 +579,169 @@ test "--urgent works with --since" with scenarios {
   })
 }
 
+test "the reference that leads to an urgent instrument is hurried too" with scenarios {
+  input = """
+    n/kg -> p/pipette
+    n/kg -> p/weights
+    p/weights -> p/balance
+
+    """
+  expected = """
+    Rechecked 4 of 4 on record:
+       0.284s  n/kg
+       0.768s  p/weights
+       1.238s  p/balance
+       3.476s  p/pipette
+    Messages: 3 sent, 2 retried, 0 lost, 0 repeated
+    Crashes: 1, of which 1 interrupted a recheck
+    n announced completion at 3.486s
+
+    """
+  command = "run - n/kg --urgent p/balance"
+  with_tool(() => {
+    expect run_command(command, input) == CommandResult { stdout: expected }
+  })
+}
+
+test "a loop of references is hurried, also after a restart" with scenarios {
+  input = """
+    n/kg -> p/pipette
+    n/kg -> p/master
+    p/master -> p/weights
+    p/weights -> p/master
+    p/weights -> p/balance
+
+    """
+  expected = """
+       0.000s  n crashed before saving
+       2.639s  n restarted
+       3.066s  rechecked n/kg
+       3.066s  sent notice to p about n/kg
+       3.466s  received notice to p about n/kg
+       3.466s  p took n as its parent
+       3.635s  p crashed before saving
+       3.635s  interrupted the recheck of p/master
+       4.066s  retried notice to p about n/kg
+       4.071s  lost notice to p about n/kg
+       5.019s  p restarted
+       5.273s  rechecked p/master
+       5.670s  rechecked p/weights
+       6.060s  rechecked p/balance
+       6.066s  retried notice to p about n/kg
+       6.330s  rechecked p/pipette
+       6.330s  sent ack from p about n/kg
+       6.483s  received notice to p about n/kg
+       6.483s  sent ack from p about n/kg
+       6.483s  lost ack from p about n/kg
+       6.496s  received ack from p about n/kg
+       6.496s  n announced completion
+      10.066s  n crashed after saving
+      10.984s  n restarted
+    Rechecked 5 of 5 on record:
+       3.066s  n/kg
+       5.273s  p/master
+       5.670s  p/weights
+       6.060s  p/balance
+       6.330s  p/pipette
+    Messages: 3 sent, 2 retried, 2 lost, 0 repeated
+    Crashes: 3, of which 1 interrupted a recheck
+    n announced completion at 6.496s
+
+    """
+  command = "run - n/kg --crash 30 --seed 121 --trace --urgent p/balance"
+  with_tool(() => {
+    expect run_command(command, input) == CommandResult { stdout: expected }
+  })
+}
+
+test "a reference that an earlier day recalls is hurried" with scenarios {
+  input = """
+    n/kg -> p/w on 2026-06-01
+    n/kg -> q/y
+    q/y -> p/w on 2026-02-01
+    p/w -> p/m on 2026-03-01
+    p/m -> p/balance
+    q/y -> p/pipette on 2026-03-01
+
+    """
+  expected = """
+    Rechecked 6 of 6 on record:
+       0.338s  n/kg since 2026-01-01
+       1.073s  q/y since 2026-01-01
+       1.206s  p/w since 2026-02-01
+       1.879s  p/m since 2026-03-01
+       2.063s  p/balance since 2026-03-01
+       2.357s  p/pipette since 2026-03-01
+    Messages: 7 sent, 3 retried, 0 lost, 0 repeated
+    Crashes: 0, of which 0 interrupted a recheck
+    n announced completion at 2.706s
+
+    """
+  command =
+    "run - n/kg --since 2026-01-01 --loss 0 --repeat 0 --crash 0 --seed 3 --urgent p/balance"
+  with_tool(() => {
+    expect run_command(command, input) == CommandResult { stdout: expected }
+  })
+}
+
+test "leading to the urgent instrument recalls nothing" with scenarios {
+  input = """
+    n/kg -> p/pipette
+    n/kg -> p/weights on 2026-06-01
+    n/kg -> p/old on 2025-12-31
+    p/weights -> p/balance on 2026-05-31
+    p/old -> p/balance
+
+    """
+  expected = """
+    n/kg since 2026-01-01
+    p/pipette since 2026-01-01
+    p/weights since 2026-06-01
+
+    """
+  command = "run - n/kg --since 2026-01-01 --list --urgent p/balance"
+  with_tool(() => {
+    expect run_command(command, input) == CommandResult { stdout: expected }
+  })
+}
+
+fn pipettes_from(reference: Str, count: Size) -> Text {
+  List.filled_by(count, n => "{reference} -> p/pipette{n}\n").join("")
+}
+
+fn rechecked_in_order(summary: Str) -> List<Str> {
+  lines = summary.lines()
+  lines[1..lines.size - 3].filter_map(line => line.words().get(1))
+}
+
+test "a balance and its weights don't wait for 198 pipettes" with scenarios {
+  input = "n/kg -> p/first\nn/kg -> p/weights\n{pipettes_from("n/kg", 198)}p/weights -> p/balance"
+  with_tool(() => {
+    summary = run_command("run - n/kg --urgent p/balance", input).stdout
+    expect rechecked_in_order(summary)[..3] == ["n/kg", "p/weights", "p/balance"]
+  })
+}
+
+test "a balance doesn't wait for 199 pipettes when an earlier day leads to it" with scenarios {
+  input = """
+    p/std -> p/w on 2026-06-01
+    p/std -> q/y
+    q/y -> p/w on 2026-02-01
+    p/w -> p/m on 2026-03-01
+    p/m -> p/balance
+    {pipettes_from("p/std", 199)}
+    """
+  command = "run - p/std --since 2026-01-01 --loss 0 --crash 0 --urgent p/balance"
+  with_tool(() => {
+    summary = run_command(command, input).stdout
+    order = rechecked_in_order(summary)
+
+    // The lab gets on with a few pipettes while the earlier day is on its way.
+    expect order[..2] == ["p/std", "p/w"]
+    expect order.find("p/m") is some(at) and at < 15 and order[at + 1] == "p/balance"
+  })
+}
+
 test "--urgent leaves the list sorted" with scenarios {
   input = "a/std -> b/x\na/std -> b/y\na/std -> b/z\n"
   expected = """
