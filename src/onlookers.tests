@@ -1,7 +1,7 @@
 // Each onlooker follows a simulated run a step at a time, and holds it to one part of README.md and
 // NOTES.md. Their numbers come from those pages, and not from the code's constants.
 import ./node { Message, Node, Notice }
-import ./records { Instrument, Lab }
+import ./records { Calibration, Instrument, Lab }
 import ./simulation { Event, Simulation }
 
 // The lab that has to be running for the event to happen, or none if it's not a lab's doing.
@@ -91,18 +91,31 @@ fn Retries.begin_wait(edit self, notice: Notice, now: Duration, earlier_waits: S
   @by_notice[notice] = Retry { due: now + wait, wait_count: earlier_waits + 1 }
 }
 
-// Whether the instrument is in the queue, or would be if the lab passed on all of its earlier days.
-fn is_waiting_at(take node: Node, instrument: Instrument) -> Bool {
+// A plain model of the urgent instrument, and those from which a chain in its lab runs to it.
+fn leading_to(urgent: Instrument, calibrations: [Calibration]) -> Set<Instrument> {
+  var found = Set.of([urgent])
+  loop {
+    known_count = found.size
+    for each in calibrations {
+      if each.reference.lab == urgent.lab and found.has(each.instrument) { found.add(each.reference) }
+    }
+
+    if found.size == known_count { return found }
+  }
+}
+
+// What's in the queue, or would be if the lab passed on all of its earlier days.
+fn waiting_at(take node: Node) -> List<Instrument> {
   while node.backlog.first() is some(suspicion) { _ = node.pass_on_earlier_day(suspicion) }
-  node.waiting.days.has(instrument)
+  node.waiting.days.keys()
 }
 
 data Recheck { instrument: Instrument, since: Duration }
 
 // A running lab rechecks its waiting instruments one at a time and without a pause, taking 50 to
-// 500 ms for each. A crash interrupts the one that's under way. No other begins while the lab's
-// urgent instrument is waiting.
-pub data Benches { urgent: Instrument?, by_lab: Map<Lab, Recheck> = Map() }
+// 500 ms for each. A crash interrupts the one that's under way. Until its urgent instrument is
+// rechecked, a lab takes that first, then those that lead to it, and only then the rest.
+pub data Benches { urgent: Instrument?, calibrations: List<Calibration>, by_lab: Map<Lab, Recheck> = Map() }
 
 pub fn Benches.see(edit self, run: Simulation, outages: Outages) {
   var cut_short = List<Event>()
@@ -123,7 +136,12 @@ pub fn Benches.see(edit self, run: Simulation, outages: Outages) {
   for node in run.cluster.nodes {
     if outages.by_lab.has(node.lab) or @by_lab.has(node.lab) { continue }
     instrument = node.next_recheck() else continue
-    if @urgent is some(urgent) and is_waiting_at(node, urgent) { expect instrument == urgent }
+    if @urgent is some(urgent) and urgent.lab == node.lab and not node.rechecked.has(urgent) {
+      (waiting, leaders) = (waiting_at(node), leading_to(urgent, @calibrations))
+      if waiting.has(urgent) { expect instrument == urgent }
+      if leaders.has_any(Set.of(waiting)) { expect leaders.has(instrument) }
+    }
+
     @by_lab[node.lab] = Recheck { instrument, since: run.now }
   }
 }

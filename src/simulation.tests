@@ -1,3 +1,4 @@
+import random
 import ./faults { Percent }
 import ./invent
 import ./onlookers { Benches, Outages, Parents, Retries, Traffic }
@@ -29,7 +30,7 @@ fn watch(
   var history = List<Event>(), rechecked = Set<Instrument>(), unanswered = Set<Notice>()
   var is_announced = false
   var outages = Outages {}, traffic = Traffic {}, retries = Retries {}
-  var benches = Benches { urgent }, parents = Parents {}
+  var benches = Benches { urgent, calibrations }, parents = Parents {}
   while simulation.step() {
     outages.see(simulation)
     traffic.see(simulation, outages)
@@ -260,4 +261,38 @@ test "an earlier day that recalls the urgent instrument doesn't wait for the que
   ]) + spares.map(spare => Calibration { ..spare, day: 4 })
   history = watch(3, calibrations, Faults { calm_after: 0s }, seed, urgent: b1)
   expect rechecks_after(history, Notice { suspect: a1, since: 1, to: 1 }).find(:rechecked(b1)) == 1
+}
+
+// Most of these are at lab b, so that it has long chains of its own.
+fn any_instrument(edit rng: Rng) -> Instrument {
+  if rng.below(4) == 0 {
+    Instrument { lab: 2, serial: rng.below(3) }
+  } else {
+    Instrument { lab: 1, serial: rng.below(10) }
+  }
+}
+
+test "the rules hold at a busy lab, whatever leads to its urgent instrument" (seed: u64) {
+  var rng = random.new(seed)
+  for _ in 0..10 {
+    // Lab b first hears of late days, and earlier ones come by way of lab c.
+    var calibrations = calibrations_of([(a0, c0)])
+    for serial in 10..16 {
+      calibrations += dated([(a0, Instrument { lab: 1, serial }, 9)])
+    }
+
+    for _ in 0..3 {
+      calibrations += dated([(a0, any_instrument(edit rng), rng.between(5, 9))])
+    }
+
+    for _ in 0..24 {
+      calibrations.push(Calibration {
+        reference: any_instrument(edit rng),
+        instrument: any_instrument(edit rng),
+        day: if rng.below(3) == 0 { none } else { rng.between(0, 8) },
+      })
+    }
+
+    _ = watch(3, calibrations, Faults { crash: rng.below(30) }, rng.next(), urgent: b1)
+  }
 }
