@@ -1,9 +1,7 @@
 # Notes
 
 ## Open questions
-- Should `--urgent` also hurry the references that lead to the urgent instrument? The ticket names
-  just one instrument, so it doesn't. A balance that was calibrated from its own lab's weights isn't
-  waiting until those have been rechecked, and they take their turn among the pipettes.
+None.
 
 ## What must always hold
 1. Completion is never announced while a recheck is unfinished, a notice is unacknowledged or an
@@ -22,7 +20,10 @@
 9. A lab gets a notice about an instrument only if one of its calibrations from that instrument
    passes the recall on.
 10. A lab never starts another recheck while its urgent instrument is waiting for one, whatever the
-    seed, the failures or the order of the records.
+    seed, the failures or the order of the records. Nor does it while it holds back an earlier day
+    that would recall that instrument.
+11. Until its urgent instrument is rechecked, a lab starts none of the rest while one that leads to
+    it is waiting, or while it holds back an earlier day that would recall one.
 
 ## Other rules
 - A run has one recall, of one standard. A standard that the records don't mention is refused.
@@ -35,6 +36,8 @@
   with the same day go in a mixed order that the seed doesn't change.
 - Being urgent doesn't recall an instrument. One that's on record but doesn't trace back is accepted,
   and isn't rechecked.
+- Those that lead to the urgent instrument are hurried even if the days keep the recall from ever
+  reaching it. Any that are waiting when it's rechecked keep their places, and no more are hurried.
 - Only the last `--urgent` is looked up in the records, and an unknown standard is reported first.
 - An earlier day for a rechecked instrument is passed on once the lab has no recheck waiting, or at
   once if it might recall the lab's urgent instrument or one that leads to it. That takes no time. A

@@ -41,11 +41,13 @@ trace line about a message. Without `--since`, days limit nothing and aren't pri
 `--list` prints just the rechecked instruments in place of the summary, sorted by lab and then by
 name.
 
-`--urgent LAB/NAME` names one instrument that can't wait. From when the recall reaches it, its lab
-starts no other recheck until that one is done, even after a crash. The standard still comes first,
-and a recheck that's under way isn't broken off. The references that lead to it aren't hurried, even
-in its own lab. If the option is given twice, the last counts, and a name that the records don't
-mention is refused.
+`--urgent LAB/NAME` names one instrument that can't wait. Another instrument *leads to* it if a chain
+of calibrations that stays within their lab runs from that one to it, whatever the days. Until the
+urgent instrument is rechecked, its lab takes it first, then those that lead to it, and only then
+the rest, even after a crash. The standard still comes first, a recheck that's under way isn't
+broken off, and leading to the urgent instrument recalls nothing. Other labs aren't hurried, so it
+can still be late if the recall reaches it through a busy one. If the option is given twice, the
+last counts, and a name that the records don't mention is refused.
 
 Time is simulated, a seed always gives the same run, and failures stop after 60 s unless you set
 `--calm-after`. To see the options, watch a rougher run event by event, or make up larger records:
@@ -62,12 +64,16 @@ each earlier than the last. That takes records in which the earlier a day is, th
 finds it, as in a long chain whose every step calibrates one instrument a day earlier than the step
 before.
 
+`--urgent` can have that cost at a busy lab too, but only if the instruments that lead to the urgent
+one include both the long undated chain and hundreds of dated calibrations that haven't passed the
+recall on. The lab then has to pass on each day that moves past one of those dates.
+
 ## A node's rules
 These are in src/node.stet. There are two messages: a *notice* that an instrument is suspect from
 some day, and its *acknowledgement*. A node saves its parent, its waiting and finished rechecks with
 their days, the earlier days that it has still to pass on, the earliest day that it has heard for
-each reference, its own notices that are unanswered, and which of its instruments is urgent, if any.
-It always saves before it sends.
+each reference, its own notices that are unanswered, and which of its instruments is urgent, if any,
+with those that lead to it. It always saves before it sends.
 
 1. On a notice, queue each of your instruments that it passes the recall on to, unless it's already
    recalled. If that or rule 3 sets you working, the sender is your parent, and you hold that
@@ -81,8 +87,9 @@ It always saves before it sends.
 5. When no recheck, earlier day or unanswered notice is left, acknowledge your parent. The
    originating lab announces completion instead.
 6. After a restart, resend the unanswered notices and carry on with the queue.
-7. If your urgent instrument is waiting when you start a recheck, choose that one. Rule 3's passing
-   on waits until the queue is empty, unless the day might recall the urgent instrument.
+7. When you start a recheck, choose your urgent instrument, or else one that leads to it, or else any
+   other, and among those the earliest day. Rule 3's passing on waits until the queue is empty,
+   unless the day might recall the urgent instrument or one that leads to it.
 
 Without `--since`, the labs follow the same rules, on records whose days have been dropped.
 

@@ -16,7 +16,7 @@ type Command =
 
 data Run {
   since: GivenDay?,  // the standard is suspect from this day on, as YYYY-MM-DD
-  urgent: Text?,     // recheck this instrument ahead of the others at its lab
+  urgent: Text?,     // recheck this instrument, and what leads to it, first at its lab
   seed: u64 = 1,     // the same seed gives the same run
   trace: Bool,       // print every event
   list: Bool,        // print the rechecked instruments in place of the summary

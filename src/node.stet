@@ -69,7 +69,7 @@ pub fn Node.originate(
 ) -> Node {
   var node = Node(standard.instrument.lab, records, urgent)
   node.role = :origin
-  node.waiting.add(standard, is_hurried: false)
+  node.waiting.add(standard, node.hurries(standard.instrument))
   node
 }
 
@@ -77,7 +77,8 @@ pub fn Node.has_work(self) -> Bool {
   not @waiting.is_empty() or not @backlog.is_empty() or not @unanswered.is_empty()
 }
 
-// Early days go first, or each day in turn could run through all the labs downstream.
+// The urgent instrument goes first, and then those that lead to it. Apart from that, early days go
+// first, or each day in turn could run through all the labs downstream.
 pub fn Node.next_recheck(self) -> Instrument? {
   claim if result is some(instrument) { @waiting.days.has(instrument) } else { @waiting.is_empty() }
   claim if @urgent is some(urgent) and @waiting.days.has(urgent) { result == urgent }
@@ -88,7 +89,8 @@ pub fn Node.next_recheck(self) -> Instrument? {
 
 // Any order would be right. But a recheck may bring a still earlier day, so rechecks go first, and
 // then the earliest day. Otherwise day after day could run down one long chain of instruments.
-// A day that may recall the urgent instrument can't wait, or that would be rechecked last of all.
+// A day that may recall the urgent instrument or one that leads to it can't wait, or they would be
+// rechecked last of all.
 pub fn Node.next_earlier_day(self) -> Suspicion? {
   claim if result is some(suspicion) {
     @backlog.has(suspicion)
@@ -104,6 +106,10 @@ pub fn Node.next_earlier_day(self) -> Suspicion? {
   } else {
     none
   }
+}
+
+fn Node.hurries(self, instrument: Instrument) -> Bool {
+  @urgent is some(urgent) and not @rechecked.has(urgent) and @leaders.has(instrument)
 }
 
 // Whether the lab has an urgent instrument that the recall hasn't reached.
@@ -230,7 +236,7 @@ fn Node.recall_own_instruments(edit self, found: [Suspicion]) {
         @backlog.add(suspicion, @leaders.may_recall_more(suspicion, known))
       }
     } else {
-      @waiting.add(suspicion, is_hurried: false)
+      @waiting.add(suspicion, @hurries(instrument))
     }
   }
 }

@@ -97,7 +97,9 @@ fn leading_to(urgent: Instrument, calibrations: [Calibration]) -> Set<Instrument
   loop {
     known_count = found.size
     for each in calibrations {
-      if each.reference.lab == urgent.lab and found.has(each.instrument) { found.add(each.reference) }
+      if each.reference.lab == urgent.lab and found.has(each.instrument) {
+        found.add(each.reference)
+      }
     }
 
     if found.size == known_count { return found }
@@ -115,7 +117,11 @@ data Recheck { instrument: Instrument, since: Duration }
 // A running lab rechecks its waiting instruments one at a time and without a pause, taking 50 to
 // 500 ms for each. A crash interrupts the one that's under way. Until its urgent instrument is
 // rechecked, a lab takes that first, then those that lead to it, and only then the rest.
-pub data Benches { urgent: Instrument?, calibrations: List<Calibration>, by_lab: Map<Lab, Recheck> = Map() }
+pub data Benches {
+  urgent: Instrument?,
+  calibrations: List<Calibration>,
+  by_lab: Map<Lab, Recheck> = Map(),
+}
 
 pub fn Benches.see(edit self, run: Simulation, outages: Outages) {
   var cut_short = List<Event>()

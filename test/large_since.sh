@@ -110,3 +110,10 @@ echo "The same, with an urgent instrument that those days can't reach"
 echo "a/std -> hub/w on 2100-01-02" >> records
 echo "hub/w -> hub/balance on 2100-01-01" >> records
 check_recall 2000-01-01 --urgent hub/balance
+
+echo "The same, with days from another lab and a chain that leads to the urgent instrument"
+{ ever_earlier chain; chain_from_x; } > records
+echo "a/std -> hub/w on 2100-01-02" >> records
+echo "hub/link20000 -> hub/w on 1999-01-01" >> records
+echo "hub/w -> hub/balance on 2100-01-01" >> records
+check_recall 2000-01-01 --urgent hub/balance
