@@ -4,6 +4,7 @@
 // every fault: a lost message is never delivered, a delayed one is delivered late, a repeated one
 // is delivered again, and a lab that has crashed takes no steps until it restarts.
 import ./days { Day }
+import ./leaders { leads_to }
 import ./node { Message, Node, Notice, Suspects, covers, is_passing_step, is_receive_step, lists }
 import ./records { Calibration, Instrument, Lab, Records, Suspicion }
 

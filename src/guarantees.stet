@@ -101,14 +101,24 @@ pub proof fn alarms_no_unaffected_lab(cluster: Cluster, notice: Notice) {
   }
 }
 
-// Whether starting this recheck would keep the lab's urgent instrument waiting, in the queue or
-// behind an earlier day. `Simulation.schedule` rules that out for every recheck that starts.
+// The instrument is in the lab's queue, or behind an earlier day that the lab is holding back.
+spec fn is_kept_waiting(node: Node, instrument: Instrument) -> Bool {
+  node.waiting.days.has(instrument) or node.holds_back(instrument)
+}
+
+// Whether starting this recheck would keep the lab's urgent instrument waiting, or is one of the
+// rest and would keep waiting one that leads to it. `Simulation.schedule` rules that out for every
+// recheck that starts.
 pub spec fn Cluster.would_overtake_urgent(self, instrument: Instrument) -> Bool {
   @urgent is some(urgent)
     and instrument != urgent
     and instrument.lab == urgent.lab
     and @nodes.get(urgent.lab) is some(node)
-    and (node.waiting.days.has(urgent) or node.holds_back_urgent())
+    and not node.rechecked.has(urgent)
+    and (is_kept_waiting(node, urgent)
+      or (not leads_to(node.records, instrument, urgent) and any other: Instrument {
+        leads_to(node.records, other, urgent) and is_kept_waiting(node, other)
+      }))
 }
 
 // A step changes no other lab's node, and sends nothing in another lab's name.

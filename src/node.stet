@@ -8,11 +8,11 @@
 // - keep resending each notice in `unanswered`, at the waits that are given below.
 // A restart needs no rule of its own, since those last three pick up whatever was interrupted.
 import ./days { Day }
-import ./leaders { Leaders }
+import ./leaders { Leaders, is_link, reference_leads_too }
 import ./queue { Queue }
-import ./records { Instrument, Lab, Records, Suspicion }
+import ./records { Calibration, Instrument, Lab, Records, Suspicion }
 
-part steps
+part steps, urgency
 
 pub const first_retry_wait = 1s
 const longest_retry_wait = 16s
@@ -55,6 +55,9 @@ pub type Node {
   pub readonly unanswered: Set<Notice> = Set(),
   pub readonly has_announced: Bool = false,
 }
+  claim if @urgent is some(urgent) { @leaders.are_those_of(urgent, @records) }
+  claim @lists_unfollowed()
+  claim @has_hurried_leaders()
 
 // A lab that hasn't heard of the recall.
 pub fn Node.new(lab: Lab, take records: Records, urgent: Instrument? = none) -> Node {
@@ -82,6 +85,13 @@ pub fn Node.has_work(self) -> Bool {
 pub fn Node.next_recheck(self) -> Instrument? {
   claim if result is some(instrument) { @waiting.days.has(instrument) } else { @waiting.is_empty() }
   claim if @urgent is some(urgent) and @waiting.days.has(urgent) { result == urgent }
+  claim every each: Instrument {
+    if @hurries(each) and @waiting.days.has(each) { result is some(next) and @leaders.has(next) }
+  }
+
+  prove every instrument, since in @waiting.days {
+    if @hurries(instrument) { @waiting.is_hurried(Suspicion { since, instrument }) }
+  }
 
   if @urgent is some(urgent) and @waiting.days.has(urgent) { return urgent }
   @waiting.first()?.instrument
@@ -98,8 +108,9 @@ pub fn Node.next_earlier_day(self) -> Suspicion? {
     @backlog.is_empty() or not @waiting.is_empty()
   }
 
-  claim if result is none and @is_consistent() { not @holds_back_urgent() }
+  claim if result is none and @is_consistent() { not @holds_back_leader() }
 
+  proof only_hurried_days_recall_leaders(self)
   first = try @backlog.first()
   if @waiting.is_empty() or (@awaits_urgent() and @backlog.is_hurried(first)) {
     first

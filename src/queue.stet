@@ -46,6 +46,8 @@ pub fn Queue.has(self, suspicion: Suspicion) -> Bool {
 }
 
 pub fn Queue.is_hurried(self, suspicion: Suspicion) -> Bool {
+  claim if result { @has(suspicion) }
+
   @turns.has(turn_of(suspicion, can_wait: false))
 }
 
@@ -53,6 +55,9 @@ pub fn Queue.is_empty(self) -> Bool { @days.is_empty() }
 
 pub fn Queue.first(self) -> Suspicion? {
   claim if result is some(found) { @has(found) } else { @is_empty() }
+  claim every each: Suspicion {
+    if @is_hurried(each) { result is some(found) and @is_hurried(found) }
+  }
 
   if @turns.first()?.key is some(turn) {
     return Suspicion { since: turn.since, instrument: turn.instrument }
@@ -75,6 +80,15 @@ pub fn Queue.add(edit self, suspicion: Suspicion, is_hurried: Bool) {
     }
   }
 
+  spec is_news = (old @days).get(suspicion.instrument) is not some(day) or suspicion.since < day
+  claim every each: Suspicion {
+    if is_news and each.instrument == suspicion.instrument {
+      @is_hurried(each) == (is_hurried and each == suspicion)
+    } else {
+      @is_hurried(each) == (old self).is_hurried(each)
+    }
+  }
+
   Suspicion { since, instrument } = suspicion
   if @days.get(instrument) is some(known) {
     if known <= since { return }
@@ -90,6 +104,10 @@ pub fn Queue.remove(edit self, suspicion: Suspicion) {
 
   claim every each: Instrument {
     @days.get(each) == if each == suspicion.instrument { none } else { (old @days).get(each) }
+  }
+
+  claim every each: Suspicion {
+    @is_hurried(each) == ((old self).is_hurried(each) and each != suspicion)
   }
 
   @days.swap_remove(suspicion.instrument)

@@ -73,20 +73,37 @@ pub fn Records.look_up(self, from: Suspicion, known: Day?) -> List<Suspicion> {
   found
 }
 
-// The calibrations on file that have both ends at `lab`.
+// These are the calibrations on file that have both ends at `lab`.
+pub spec fn Records.have_within(self, lab: Lab, calibrations: [Calibration]) -> Bool {
+  every each: Calibration {
+    calibrations.has(each)
+      == (each.reference.lab == lab
+        and each.instrument.lab == lab
+        and @show(each.reference, each.instrument, each.day))
+  }
+}
+
 pub fn Records.within(self, lab: Lab) -> List<Calibration> {
-  var found = List<Calibration>()
-  for reference, instruments in @undated {
-    for instrument in instruments { found.push(Calibration { reference, instrument }) }
+  claim @have_within(lab, result)
+
+  undated = @undated.keys().flat_map(reference => {
+    @undated_from(reference).map(instrument => Calibration { reference, instrument })
+  })
+
+  dated = @dated.keys().flat_map(reference => {
+    @dated_from(reference)
+      .map(to => Calibration { reference, instrument: to.instrument, day: to.since })
+  })
+
+  prove every each: Calibration {
+    undated.has(each) == (each.day is none and @show(each.reference, each.instrument, none))
   }
 
-  for reference, suspicions in @dated {
-    for to in suspicions {
-      found.push(Calibration { reference, instrument: to.instrument, day: to.since })
-    }
+  prove every each: Calibration {
+    dated.has(each) == (each.day is not none and @show(each.reference, each.instrument, each.day))
   }
 
-  found.filter(each => each.reference.lab == lab and each.instrument.lab == lab)
+  (undated + dated).filter(each => each.reference.lab == lab and each.instrument.lab == lab)
 }
 
 fn count_before(suspicions: [Suspicion], day: Day) -> Size {

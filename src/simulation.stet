@@ -124,7 +124,7 @@ fn Simulation.handle(edit self, lab: Lab, input: Input) -> List<Message> {
   proved require is_meant_for(input, lab), @is_up(lab)
   claim @has_run_only(lab, old self) and @is_up(lab)
   claim every message in result { message.sender() == lab }
-  claim not @cluster.nodes[lab].holds_back_urgent()
+  claim not @cluster.nodes[lab].holds_back_leader()
 
   role_before = @cluster.nodes[lab].role
   had_announced = @cluster.nodes[lab].has_announced
@@ -175,7 +175,7 @@ fn Simulation.crash(edit self, lab: Lab, point: CrashPoint) {
 }
 
 fn Simulation.keep_bench_busy(edit self, lab: Lab) {
-  proved require @is_up(lab), not @cluster.nodes[lab].holds_back_urgent()
+  proved require @is_up(lab), not @cluster.nodes[lab].holds_back_leader()
   claim @has_run_only(lab, old self) and @is_up(lab)
 
   if @machines[lab].on_bench is not none { return }
@@ -226,7 +226,7 @@ fn Simulation.transmit(edit self, message: Message) {
 fn Simulation.schedule(edit self, wait: Duration, lab: Lab, input: Input) {
   proved require is_meant_for(input, lab), input is :start | :arrival(_) or @is_up(lab)
 
-  // A recheck starts when its end is scheduled, and never while the urgent instrument is waiting.
+  // A recheck starts when its end is scheduled, and never ahead of an instrument that's hurried.
   proved require if input is :recheck_done(instrument) {
     not @cluster.would_overtake_urgent(instrument)
   }

@@ -86,29 +86,6 @@ pub spec fn Node.is_for_customer(self, notice: Notice) -> Bool {
   }
 }
 
-// Whether an earlier day that the lab has still to pass on leads to the suspicion, by at most
-// `links` of its calibrations, each from an instrument that has been rechecked.
-spec fn Node.holds_back_within(self, suspicion: Suspicion, links: Int) -> Bool {
-  @backlog.has(suspicion)
-    or (links > 0 and any from: Suspicion {
-      @rechecked.has(from.instrument)
-        and @is_affected(suspicion, from)
-        and @holds_back_within(from, links - 1)
-    })
-}
-
-spec data Reach { since: Day, links: Int }
-
-// The urgent instrument would be queued if the lab passed on all of its earlier days.
-pub spec fn Node.holds_back_urgent(self) -> Bool {
-  @urgent is some(urgent)
-    and not @waiting.days.has(urgent)
-    and not @rechecked.has(urgent)
-    and any reach: Reach {
-      @holds_back_within(Suspicion { since: reach.since, instrument: urgent }, reach.links)
-    }
-}
-
 pub spec fn is_receive_step(before: Node, message: Message, after: Node, sends: [Message]) -> Bool {
   match message {
     :notice(notice) => notice.to == before.lab and is_notice_step(before, notice, after, sends)
