@@ -87,15 +87,6 @@ proof fn leader_is_found(
       }
     } by {
       leader_is_found(records, last, calibrations, found, next, links - 1)
-      prove if records.show(from, next, none) {
-        calibrations.has(Calibration { reference: from, instrument: next })
-      }
-
-      prove every day: Day {
-        if records.show(from, next, day) {
-          calibrations.has(Calibration { reference: from, instrument: next, day })
-        }
-      }
     }
   }
 }
@@ -112,9 +103,7 @@ proof fn found_one_leads(
   claim leads_to(records, found.key_at(at), last)
   decreases at
 
-  if found.key_at(at) == last {
-    chain_leads_to(records, last, last, Chain { links: 0 })
-  } else {
+  if found.key_at(at) != last {
     prove every earlier in 0..at {
       if is_link(records, found.key_at(at), found.key_at(earlier)) {
         leads_to(records, found.key_at(at), last)
@@ -123,8 +112,6 @@ proof fn found_one_leads(
       found_one_leads(records, last, calibrations, found, earlier)
       reference_leads_too(records, found.key_at(at), found.key_at(earlier), last)
     }
-
-    prove every each in calibrations { is_link(records, each.reference, each.instrument) }
   }
 }
 

@@ -8,7 +8,7 @@
 // - keep resending each notice in `unanswered`, at the waits that are given below.
 // A restart needs no rule of its own, since those last three pick up whatever was interrupted.
 import ./days { Day }
-import ./leaders { Leaders, is_link, reference_leads_too }
+import ./leaders { Leaders, reference_leads_too }
 import ./queue { Queue }
 import ./records { Calibration, Instrument, Lab, Records, Suspicion }
 

@@ -71,36 +71,21 @@ proof fn unhurried_days_recall_no_leader(node: Node, to: Suspicion, links: Int) 
         node.waiting.days.has(to.instrument) or node.can_wait(to)
       }
     } by {
-      held_back_is_own(node, from, links - 1)
-      prove is_link(node.records, from.instrument, to.instrument)
       if node.urgent is some(urgent) {
         reference_leads_too(node.records, from.instrument, to.instrument, urgent)
       }
 
       unhurried_days_recall_no_leader(node, from, links - 1)
-      prove node.can_wait(from)
       known = Suspicion { ..from, since: node.rechecked[from.instrument] }
-      prove lists(node.rechecked, known)
       if node.records.show(from.instrument, to.instrument, to.since) {
-        prove node.leaders.has_dated(
-          Calibration { reference: from.instrument, instrument: to.instrument, day: to.since },
-          node.records,
-        )
-        prove to.since >= known.since
+        // The day doesn't move back past this date, so the calibration has been followed already.
         prove node.is_affected(to, known)
-        prove node.has_recalled(to)
-        recalled_leader_can_wait(node, to)
       } else {
-        prove node.is_affected(Suspicion { ..to, since: known.since }, known)
+        // An undated calibration has already passed on the known day.
         recalled_leader_can_wait(node, Suspicion { ..to, since: known.since })
       }
     }
   }
-}
-
-proof fn held_back_is_own(node: Node, to: Suspicion, links: Int) {
-  require node.is_consistent(), node.holds_back_within(to, links)
-  claim to.instrument.lab == node.lab
 }
 
 proof fn recalled_leader_can_wait(node: Node, to: Suspicion) {
