@@ -34,8 +34,8 @@ None.
 - A lab rechecks one instrument at a time, and passes the recall on from it once that's saved. Its
   queue isn't first come, first served. With `--since`, the earliest day goes first, and instruments
   with the same day go in a mixed order that the seed doesn't change.
-- Being urgent doesn't recall an instrument. One that's on record but doesn't trace back is accepted,
-  and isn't rechecked.
+- Being urgent doesn't recall an instrument. One that's on record but doesn't trace back is
+  accepted, and isn't rechecked.
 - Those that lead to the urgent instrument are hurried even if the days keep the recall from ever
   reaching it. Any that are waiting when it's rechecked keep their places, and no more are hurried.
 - Only the last `--urgent` is looked up in the records, and an unknown standard is reported first.

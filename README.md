@@ -41,10 +41,10 @@ trace line about a message. Without `--since`, days limit nothing and aren't pri
 `--list` prints just the rechecked instruments in place of the summary, sorted by lab and then by
 name.
 
-`--urgent LAB/NAME` names one instrument that can't wait. Another instrument *leads to* it if a chain
-of calibrations that stays within their lab runs from that one to it, whatever the days. Until the
-urgent instrument is rechecked, its lab takes it first, then those that lead to it, and only then
-the rest, even after a crash. The standard still comes first, a recheck that's under way isn't
+`--urgent LAB/NAME` names one instrument that can't wait. Another instrument *leads to* it if a
+chain of calibrations that stays within their lab runs from that one to it, whatever the days. Until
+the urgent instrument is rechecked, its lab takes it first, then those that lead to it, and only
+then the rest, even after a crash. The standard still comes first, a recheck that's under way isn't
 broken off, and leading to the urgent instrument recalls nothing. Other labs aren't hurried, so it
 can still be late if the recall reaches it through a busy one. If the option is given twice, the
 last counts, and a name that the records don't mention is refused.
@@ -61,12 +61,12 @@ With `--since`, each earlier day that's passed on goes down the instrument's und
 again. Labs recheck their earliest days first, so there are usually few. But a run's time and memory
 grow with the days times those calibrations if hundreds of days reach an idle lab one after another,
 each earlier than the last. That takes records in which the earlier a day is, the later the recall
-finds it, as in a long chain whose every step calibrates one instrument a day earlier than the step
-before.
+finds it, as when every step of a long chain at one lab calibrates the same instrument at another,
+a day earlier than the step before.
 
-`--urgent` can have that cost at a busy lab too, but only if the instruments that lead to the urgent
-one include both the long undated chain and hundreds of dated calibrations that haven't passed the
-recall on. The lab then has to pass on each day that moves past one of those dates.
+`--urgent` can bring that cost to a busy lab too, if hundreds of dated calibrations among the
+instruments that lead to the urgent one haven't passed the recall on, and the earlier days move past
+their dates one by one. The lab doesn't hold such a day back, since it might recall one of those.
 
 ## A node's rules
 These are in src/node.stet. There are two messages: a *notice* that an instrument is suspect from
@@ -87,8 +87,8 @@ with those that lead to it. It always saves before it sends.
 5. When no recheck, earlier day or unanswered notice is left, acknowledge your parent. The
    originating lab announces completion instead.
 6. After a restart, resend the unanswered notices and carry on with the queue.
-7. When you start a recheck, choose your urgent instrument, or else one that leads to it, or else any
-   other, and among those the earliest day. Rule 3's passing on waits until the queue is empty,
+7. When you start a recheck, choose your urgent instrument, or else one that leads to it, or else
+   any other, and among those the earliest day. Rule 3's passing on waits until the queue is empty,
    unless the day might recall the urgent instrument or one that leads to it.
 
 Without `--since`, the labs follow the same rules, on records whose days have been dropped.
@@ -122,12 +122,14 @@ restart, and that a message which reaches it meanwhile is reported as lost, is o
 
 - A lab never forgets which of its instruments is urgent.
 - It never starts another recheck while that one is in its queue.
-- Nor does it start one while it's holding back an earlier day that would put the urgent instrument
-  in the queue, with no further recheck or message.
+- Until that one is rechecked, it starts none of the rest while one that leads to it is in its
+  queue.
+- Both hold too if the instrument isn't in the queue yet, but an earlier day that the lab is holding
+  back would put it there, with no further recheck or message.
+- The instruments that a lab counts as leading to its urgent one are exactly those that do.
 
-The urgent instrument can still be rechecked last, since the recall may be slow to reach it: its
-references aren't hurried, and nor are other labs. That the standard still comes first, and that a
-recheck under way isn't broken off, is only tested.
+The urgent instrument can still be rechecked last, since other labs aren't hurried. That the
+standard still comes first, and that a recheck under way isn't broken off, is only tested.
 
 **Reading the records** (src/register.stet, with the format in src/reading.stet).
 
@@ -166,5 +168,7 @@ names a lab that has no node.
   step of those runs.
 - How often each fault strikes, how long messages take, making up records, the trace, the summary,
   the list and the exit codes. The example above is compared with what the program prints.
+- That earlier days are rechecked first, and that few days are passed on, with or without
+  `--urgent`. src/effort.tests counts those.
 - The built program at size: test/large.sh and test/large_since.sh compare recalls over as many as
   500,000 calibrations with a plain model, and limit their time.

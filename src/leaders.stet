@@ -23,7 +23,7 @@ Leaders is Equal {
 pub fn Leaders.new(urgent: Instrument?, records: Records) -> Leaders {
   claim if urgent is some(last) { result.are_those_of(last, records) }
   claim every each: Calibration {
-    if result.has_dated(each, records) and each.day is some(since) {
+    if result.are_linked_by(each, records) and each.day is some(since) {
       result.is_unfollowed(Suspicion { since, instrument: each.reference })
     }
   }
@@ -68,7 +68,8 @@ pub spec fn Leaders.are_those_of(self, urgent: Instrument, records: Records) -> 
   every each: Instrument { @has(each) == leads_to(records, each, urgent) }
 }
 
-pub spec fn Leaders.has_dated(self, each: Calibration, records: Records) -> Bool {
+// The calibration is on file, and is between two of these.
+pub spec fn Leaders.are_linked_by(self, each: Calibration, records: Records) -> Bool {
   @has(each.instrument)
     and each.reference.lab == each.instrument.lab
     and records.show(each.reference, each.instrument, each.day)

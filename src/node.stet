@@ -46,7 +46,7 @@ pub type Node {
   pub readonly lab: Lab,
   pub readonly records: Records,
   pub readonly urgent: Instrument?,  // the lab's own instrument that can't wait
-  pub readonly leaders: Leaders,
+  pub readonly leaders: Leaders,     // that one, and those that lead to it
   pub readonly role: Role = :idle,
   pub readonly heard: Suspects = Map(),      // named in notices, and looked up in the records
   pub readonly waiting: Queue = Queue(),     // recalled, and not yet rechecked

@@ -29,7 +29,7 @@ pub spec fn Node.holds_back_leader(self) -> Bool {
 // Each dated calibration among the leaders is listed until it has passed the recall on.
 spec fn Node.lists_unfollowed(self) -> Bool {
   every each: Calibration {
-    if @leaders.has_dated(each, @records) and each.day is some(since) {
+    if @leaders.are_linked_by(each, @records) and each.day is some(since) {
       latest = Suspicion { since, instrument: each.reference }
       @leaders.is_unfollowed(latest) or covers(@rechecked, latest)
     }
