@@ -1,19 +1,44 @@
 // These tests run the real main on a simulated machine.
 import server/scenarios { CommandResult, run_command }
 
+with scenarios
+
 const mass: Str = embed "../examples/mass.txt"
 const readme: Str = embed "../README.md"
 
-fn with_tool(scene: fn()) {
-  scenarios.run(main, autostart: false, files: [("mass.txt", mass)], scene)
+// Runs one command on a new machine, with `input` on standard input and `file` in records.txt.
+fn result_of(command: Str, input: [u8] = [], file: [u8] = []) -> CommandResult {
+  var result = CommandResult {}
+  scenarios.run(main, autostart: false, files: [("mass.txt", mass), ("records.txt", file)], () => {
+    result = run_command(command, input)
+  })
+
+  result
 }
 
-fn refusal(message: Str) -> CommandResult {
-  CommandResult { exit_code: 2, stderr: "recall: {message}\n" }
+// What a command prints. It has to succeed, with nothing on standard error.
+fn output_of(command: Str, input: [u8] = [], file: [u8] = []) -> Text {
+  result = result_of(command, input, file)
+  expect result.exit_code == 0 and result.stderr == ""
+  result.stdout
 }
 
-test "a trace shows each event, and the summary counts them" with scenarios {
-  expected = """
+// Why a command is refused. It has to exit with 2, and print only that line, on standard error.
+fn refusal_of(command: Str, input: [u8] = [], file: [u8] = []) -> Text {
+  result = result_of(command, input, file)
+  reason = result.stderr.trim_prefix("recall: ").trim_suffix("\n")
+  expect result == CommandResult { exit_code: 2, stderr: "recall: {reason}\n" }
+  reason
+}
+
+// The instruments in a summary, in the order of their rechecks.
+fn rechecked_in_order(summary: Str) -> List<Str> {
+  lines = summary.lines()
+  lines[1..lines.size - 3].filter_map(line => line.words().get(1))
+}
+
+test "a trace shows each event, and the summary counts them" {
+  expect output_of("run - a/x --trace --seed 8 --crash 25 --repeat 30", input: "a/x -> b/y") == """
        0.322s  rechecked a/x
        0.322s  sent notice to b about a/x
        0.322s  repeated notice to b about a/x
@@ -38,48 +63,40 @@ test "a trace shows each event, and the summary counts them" with scenarios {
     a announced completion at 1.680s
 
     """
-  with_tool(() => {
-    expect run_command("run - a/x --trace --seed 8 --crash 25 --repeat 30", input: "a/x -> b/y")
-      == CommandResult { stdout: expected }
-  })
 }
 
-test "README.md shows what the example prints" with scenarios {
+test "README.md shows what the example prints" {
   (_, some(rest)) = readme.cut_text("$ tmp/main run examples/mass.txt national/kilogram\n")
     else panic("README.md has the example")
   shown = rest.cut_text("\n\n").0.lines().map(line => "{line.trim_prefix("    ")}\n").join("")
-  with_tool(() => {
-    expect run_command("run mass.txt national/kilogram") == CommandResult { stdout: shown }
-  })
+  expect output_of("run mass.txt national/kilogram") == shown
 }
 
-test "the summary agrees with the trace, and is the same without it" (seed: u64) with scenarios {
-  with_tool(() => {
-    command = "run mass.txt national/kilogram --loss 40 --repeat 30 --crash 20 --seed {seed}"
-    summary = run_command(command).stdout
-    events = run_command("{command} --trace").stdout.strip_suffix(summary)
-      else panic("a traced run ends with the same summary")
+test "the summary agrees with the trace, and is the same without it" (seed: u64) {
+  command = "run mass.txt national/kilogram --loss 40 --repeat 30 --crash 20 --seed {seed}"
+  summary = output_of(command)
+  events = output_of("{command} --trace").strip_suffix(summary)
+    else panic("a traced run ends with the same summary")
 
-    var expected = "Rechecked 7 of 9 on record:\n", counts = Map<Text, Int>(), announced_at = ""
-    for word in ["sent", "retried", "lost", "repeated", "crashed", "interrupted"] {
-      counts[word] = events.count(" {word} ")
-    }
+  var expected = "Rechecked 7 of 9 on record:\n", counts = Map<Text, Int>(), announced_at = ""
+  for word in ["sent", "retried", "lost", "repeated", "crashed", "interrupted"] {
+    counts[word] = events.count(" {word} ")
+  }
 
-    for line in events.lines() {
-      if line.contains(" rechecked ") { expected.add("{line.replace("rechecked ", "")}\n") }
-      if line.words().list() is [time, "national", "announced", _] { announced_at.add(time) }
-    }
+  for line in events.lines() {
+    if line.contains(" rechecked ") { expected.add("{line.replace("rechecked ", "")}\n") }
+    if line.words().list() is [time, "national", "announced", _] { announced_at.add(time) }
+  }
 
-    expected.add("Messages: {counts["sent"]} sent, {counts["retried"]} retried, ")
-    expected.add("{counts["lost"]} lost, {counts["repeated"]} repeated\n")
-    expected.add(
-      "Crashes: {counts["crashed"]}, of which {counts["interrupted"]} interrupted a recheck\n"
-    )
-    expect summary == "{expected}national announced completion at {announced_at}\n"
-  })
+  expected.add("Messages: {counts["sent"]} sent, {counts["retried"]} retried, ")
+  expected.add("{counts["lost"]} lost, {counts["repeated"]} repeated\n")
+  expected.add(
+    "Crashes: {counts["crashed"]}, of which {counts["interrupted"]} interrupted a recheck\n"
+  )
+  expect summary == "{expected}national announced completion at {announced_at}\n"
 }
 
-test "the example's recalls list just what traces back" (seed: u64) with scenarios {
+test "the example's recalls list just what traces back" (seed: u64) {
   (standard, others) = each(
     (
       "national/kilogram",
@@ -88,30 +105,23 @@ test "the example's recalls list just what traces back" (seed: u64) with scenari
     ("national/thermometer", "bakery/oven-probe pharmacy/pipette"),
     ("pharmacy/pipette", ""),
   )
-  with_tool(() => {
-    ran = run_command("run mass.txt {standard} --seed {seed}")
-    lines = ran.stdout.lines()
-    listed = lines[1..lines.size - 3].filter_map(line => line.words().last())
-    expect ran.exit_code == 0
-    expect listed[0] == standard and listed[1..].sorted().join(" ") == others
-    expect lines[lines.size - 1].starts_with("{standard.cut('/').0} announced completion")
-  })
+  summary = output_of("run mass.txt {standard} --seed {seed}")
+  listed = rechecked_in_order(summary)
+  expect listed[0] == standard and listed[1..].sorted().join(" ") == others
+  expect summary.lines().last() is some(line)
+    and line.starts_with("{standard.cut('/').0} announced completion")
 }
 
-test "an interrupted recheck is shown, and is listed once when it's finished" with scenarios {
-  with_tool(() => {
-    lines = run_command(
-      "run - a/x --trace --seed 6 --crash 25 --repeat 30",
-      input: "a/x -> b/y",
-    ).stdout.lines()
-    expect lines[0] == "   0.473s  a crashed before saving"
-    expect lines[1] == "   0.473s  interrupted the recheck of a/x"
-    expect lines.count(line => line.ends_with("s  a/x")) == 1
-    expect lines.has("Crashes: 7, of which 1 interrupted a recheck")
-  })
+test "an interrupted recheck is shown, and is listed once when it's finished" {
+  command = "run - a/x --trace --seed 6 --crash 25 --repeat 30"
+  lines = output_of(command, input: "a/x -> b/y").lines()
+  expect lines[0] == "   0.473s  a crashed before saving"
+  expect lines[1] == "   0.473s  interrupted the recheck of a/x"
+  expect lines.count(line => line.ends_with("s  a/x")) == 1
+  expect lines.has("Crashes: 7, of which 1 interrupted a recheck")
 }
 
-test "--list sorts by lab and then by name, and comes after any trace" with scenarios {
+test "--list sorts by lab and then by name, and comes after any trace" {
   input = """
     north/kg -> north-east/w on 2026-05-01
     north-east/w -> north/w2 on 2020-01-01
@@ -121,46 +131,36 @@ test "--list sorts by lab and then by name, and comes after any trace" with scen
 
     """
   list = "West/w\nnorth/kg\nnorth/w10\nnorth/w2\nnorth-east/w\n"
-  with_tool(() => {
-    expect run_command("run - north/kg --list", input) == CommandResult { stdout: list }
-    trace = run_command("run - north/kg --trace", input).stdout.cut_text("Rechecked").0
-    expect run_command("run - north/kg --list --trace", input)
-      == CommandResult { stdout: "{trace}{list}" }
-  })
+  expect output_of("run - north/kg --list", input) == list
+  trace = output_of("run - north/kg --trace", input).cut_text("Rechecked").0
+  expect output_of("run - north/kg --list --trace", input) == "{trace}{list}"
 }
 
-test "invent prints as many calibrations as were asked for" with scenarios {
-  with_tool(() => {
-    expect run_command("invent --labs 1 --instruments 1 --calibrations 2")
-      == CommandResult { stdout: "lab1/gauge1 -> lab1/gauge1\n".repeat(2) }
-  })
+test "invent prints as many calibrations as were asked for" {
+  expect output_of("invent --labs 1 --instruments 1 --calibrations 2")
+    == "lab1/gauge1 -> lab1/gauge1\n".repeat(2)
 }
 
-test "bad input is refused" with scenarios {
-  with_tool(() => {
-    expect run_command("run missing a/x") == refusal("\"missing\": no such file or folder")
-    expect run_command("run mass.txt north/kilogram")
-      == refusal("the records don't mention north/kilogram")
-    expect run_command("run - a/x", input: "a/x -> b/y\nb/y c/z\n")
-      == refusal("line 2: expected LAB/NAME -> LAB/NAME")
-    expect run_command("run - a/x --loss 101") == refusal("--loss must be 0 to 100 (see --help)")
-  })
+test "bad input is refused" {
+  expect refusal_of("run missing a/x") == "\"missing\": no such file or folder"
+  expect refusal_of("run mass.txt north/kilogram") == "the records don't mention north/kilogram"
+  expect refusal_of("run - a/x", input: "a/x -> b/y\nb/y c/z\n")
+    == "line 2: expected LAB/NAME -> LAB/NAME"
+  expect refusal_of("run - a/x --loss 101") == "--loss must be 0 to 100 (see --help)"
 }
 
-test "a bad day in the records is refused" with scenarios {
+test "a bad day in the records is refused" {
   options = each("", " --list", " --since 2026-01-01")
-  with_tool(() => {
-    expect run_command(
-      "run - a/std{options}",
-      input: "a/std -> b/x on 2000-02-29\nb/x -> c/x on 2100-02-29\n",
-    ) == refusal("line 2: expected a real date, as YYYY-MM-DD, after \"on\"")
-  })
+  expect refusal_of(
+    "run - a/std{options}",
+    input: "a/std -> b/x on 2000-02-29\nb/x -> c/x on 2100-02-29\n",
+  ) == "line 2: expected a real date, as YYYY-MM-DD, after \"on\""
 }
 
-test "without --since, days limit nothing" with scenarios {
+test "without --since, days limit nothing" {
   input =
     "a/std -> b/x on 2026-05-01\nb/x -> c/x on 2020-01-01\nc/x -> a/y\nd/t -> c/t on 2026-01-01\n"
-  expected = """
+  expect output_of("run - a/std", input) == """
     Rechecked 4 of 6 on record:
        0.284s  a/std
        2.268s  b/x
@@ -171,12 +171,9 @@ test "without --since, days limit nothing" with scenarios {
     a announced completion at 3.640s
 
     """
-  with_tool(() => {
-    expect run_command("run - a/std", input) == CommandResult { stdout: expected }
-  })
 }
 
-test "without --since, days don't change the order of a lab's rechecks" with scenarios {
+test "without --since, days don't change the order of a lab's rechecks" {
   input = """
     a/std -> a/v on 2026-01-03
     a/std -> a/w on 2026-01-01
@@ -185,7 +182,7 @@ test "without --since, days don't change the order of a lab's rechecks" with sce
     a/y -> a/z
 
     """
-  expected = """
+  expect output_of("run - a/std --calm-after 0", input) == """
     Rechecked 6 of 6 on record:
        0.367s  a/std
        0.651s  a/v
@@ -198,12 +195,9 @@ test "without --since, days don't change the order of a lab's rechecks" with sce
     a announced completion at 1.663s
 
     """
-  with_tool(() => {
-    expect run_command("run - a/std --calm-after 0", input) == CommandResult { stdout: expected }
-  })
 }
 
-test "a dated calibration passes the recall on only from its reference's day on" with scenarios {
+test "a dated calibration passes the recall on only from its reference's day on" {
   input = """
     national/kg -> east/weights on 2026-02-28
     national/kg -> north/weights on 2026-03-01 # on the day itself
@@ -214,7 +208,7 @@ test "a dated calibration passes the recall on only from its reference's day on"
     south/weights -> mill/scale on 2026-07-01
 
     """
-  expected = """
+  expect output_of("run - national/kg --since 2026-03-01 --list", input) == """
     mill/scale since 2026-07-01
     national/kg since 2026-03-01
     north/weights since 2026-03-01
@@ -222,13 +216,9 @@ test "a dated calibration passes the recall on only from its reference's day on"
     south/weights since 2026-06-10
 
     """
-  command = "run - national/kg --since 2026-03-01 --list"
-  with_tool(() => {
-    expect run_command(command, input) == CommandResult { stdout: expected }
-  })
 }
 
-test "an earlier day that comes by a longer path recalls more" with scenarios {
+test "an earlier day that comes by a longer path recalls more" {
   input = """
     a/std -> hub/w on 2026-09-01
     hub/w -> late/x on 2026-10-01
@@ -245,7 +235,8 @@ test "an earlier day that comes by a longer path recalls more" with scenarios {
     d/x -> hub/w on 2026-04-01
 
     """
-  expected = """
+  command = "run - a/std --since 2026-01-01 --list --loss 50 --repeat 50 --crash 20 --seed 7"
+  expect output_of(command, input) == """
     a/std since 2026-01-01
     b/x since 2026-02-01
     c/x since 2026-02-15
@@ -257,13 +248,9 @@ test "an earlier day that comes by a longer path recalls more" with scenarios {
     late/x since 2026-04-15
 
     """
-  command = "run - a/std --since 2026-01-01 --list --loss 50 --repeat 50 --crash 20 --seed 7"
-  with_tool(() => {
-    expect run_command(command, input) == CommandResult { stdout: expected }
-  })
 }
 
-test "the earliest of several working standards gives a loop its day" with scenarios {
+test "the earliest of several working standards gives a loop its day" {
   input = """
     lab1/g -> lab2/g
     lab2/g -> lab3/g
@@ -278,7 +265,7 @@ test "the earliest of several working standards gives a loop its day" with scena
     maker/std -> maker/spare on 2026-01-01
 
     """
-  expected = """
+  expect output_of("run - maker/std --since 2026-01-01 --list", input) == """
     end/x since 2026-01-02
     lab1/g since 2026-01-02
     lab2/g since 2026-01-02
@@ -290,13 +277,9 @@ test "the earliest of several working standards gives a loop its day" with scena
     maker/w3 since 2026-01-04
 
     """
-  command = "run - maker/std --since 2026-01-01 --list"
-  with_tool(() => {
-    expect run_command(command, input) == CommandResult { stdout: expected }
-  })
 }
 
-test "an undated calibration passes on its reference's day" with scenarios {
+test "an undated calibration passes on its reference's day" {
   input = """
     a/std -> b/x on 2026-05-01
     b/x -> c/x
@@ -309,7 +292,7 @@ test "an undated calibration passes on its reference's day" with scenarios {
     g/x -> h/x
 
     """
-  expected = """
+  expect output_of("run - a/std --since 2026-01-01 --list", input) == """
     a/std since 2026-01-01
     b/x since 2026-05-01
     c/x since 2026-05-01
@@ -318,13 +301,9 @@ test "an undated calibration passes on its reference's day" with scenarios {
     f/x since 2026-01-02
 
     """
-  command = "run - a/std --since 2026-01-01 --list"
-  with_tool(() => {
-    expect run_command(command, input) == CommandResult { stdout: expected }
-  })
 }
 
-test "the earliest day that passes the recall on counts, and nothing clears it" with scenarios {
+test "the earliest day that passes the recall on counts, and nothing clears it" {
   input = """
     a/std -> b/x on 2025-02-28
     a/std -> b/x on 2023-02-28
@@ -334,35 +313,29 @@ test "the earliest day that passes the recall on counts, and nothing clears it" 
     b/x -> c/y on 2026-01-01
 
     """
-  expected = """
+  expect output_of("run - a/std --since 2024-01-01 --list", input) == """
     a/std since 2024-01-01
     b/x since 2024-02-29
     c/y since 2026-01-01
 
     """
-  command = "run - a/std --since 2024-01-01 --list"
-  with_tool(() => {
-    expect run_command(command, input) == CommandResult { stdout: expected }
-  })
 }
 
-test "--since ends each row and each line about a message with a day" (seed: u64) with scenarios {
+test "--since ends each row and each line about a message with a day" (seed: u64) {
   input = "a/x -> b/y on 2026-05-01\nb/y -> c/z\n"
   command = "run - a/x --trace --loss 40 --repeat 30 --crash 20 --seed {seed}"
-  with_tool(() => {
-    var expected = ""
-    for line in run_command(command, input).stdout.lines() {
-      has_day = line.contains(" about ") or line.words().count() == 2
-      day = if line.ends_with("a/x") { "0001-01-01" } else { "2026-05-01" }
-      expected.add(if has_day { "{line} since {day}\n" } else { "{line}\n" })
-    }
+  var expected = ""
+  for line in output_of(command, input).lines() {
+    has_day = line.contains(" about ") or line.words().count() == 2
+    day = if line.ends_with("a/x") { "0001-01-01" } else { "2026-05-01" }
+    expected.add(if has_day { "{line} since {day}\n" } else { "{line}\n" })
+  }
 
-    expect run_command("{command} --since 0001-01-01", input) == CommandResult { stdout: expected }
-  })
+  expect output_of("{command} --since 0001-01-01", input) == expected
 }
 
-test "the standard is rechecked even if nothing else is, and nobody is alarmed" with scenarios {
-  expected = """
+test "the standard is rechecked even if nothing else is, and nobody is alarmed" {
+  expect output_of("run - a/std --since 9999-12-31", input: "a/std -> b/x on 9999-12-30\n") == """
     Rechecked 1 of 2 on record:
        0.284s  a/std since 9999-12-31
     Messages: 0 sent, 0 retried, 0 lost, 0 repeated
@@ -370,47 +343,33 @@ test "the standard is rechecked even if nothing else is, and nobody is alarmed" 
     a announced completion at 0.284s
 
     """
-  with_tool(() => {
-    expect run_command("run - a/std --since 9999-12-31", input: "a/std -> b/x on 9999-12-30\n")
-      == CommandResult { stdout: expected }
-  })
 }
 
-test "a bad day after --since is refused" with scenarios {
+test "a bad day after --since is refused" {
   day = each("2026-3-1", "2100-02-29", "0000-12-31", "10000-01-01", "2026-03-01T00:00:00Z", "")
-  with_tool(() => {
-    ran = run_command("run - a/std --since {day}", input: "a/std -> b/x on 2026-05-01\n")
-    expect ran.exit_code == 2 and ran.stdout == "" and ran.stderr.contains("--since")
-  })
+  input = "a/std -> b/x on 2026-05-01\n"
+  expect refusal_of("run - a/std --since {day}", input).contains("--since")
 }
 
-test "two instruments whose names differ after a # aren't recalled as one" with scenarios {
-  with_tool(() => {
-    expect run_command("run - a/x", input: "a/x -> b/SN#123\na/x -> b/SN#456\n") == refusal(
-      "line 1: remove the # from the name, or put a space on each side to begin a comment"
-    )
-  })
+test "two instruments whose names differ after a # aren't recalled as one" {
+  expect refusal_of("run - a/x", input: "a/x -> b/SN#123\na/x -> b/SN#456\n")
+    == "line 1: remove the # from the name, or put a space on each side to begin a comment"
 }
 
-test "a long arrow doesn't leave instruments out of a recall" with scenarios {
-  with_tool(() => {
-    expect run_command("run - b/y", input: "a/x-->b/y\nb/y-->c/z\n")
-      == refusal("line 1: a mark touches the arrow; write just ->, with a space on each side")
-  })
+test "a long arrow doesn't leave instruments out of a recall" {
+  expect refusal_of("run - b/y", input: "a/x-->b/y\nb/y-->c/z\n")
+    == "line 1: a mark touches the arrow; write just ->, with a space on each side"
 }
 
-test "a refusal names what's wrong with the line" with scenarios {
+test "a refusal names what's wrong with the line" {
   (input, number, words) = each(
     ("a/x -> b/y on 2026-01-01 #yearly\n", 1, "#"),
     ("a/x -> b/SN#123\n", 1, "#"),
     ("a/x-->b/y\n", 1, "arrow"),
     ("a/x -> b/y\n# note\rb/y -> c/z\n", 2, "carriage return"),
   )
-  with_tool(() => {
-    ran = run_command("run - a/x", input)
-    expect ran.exit_code == 2 and ran.stdout == ""
-    expect ran.stderr.starts_with("recall: line {number}: ") and ran.stderr.contains(words)
-  })
+  reason = refusal_of("run - a/x", input)
+  expect reason.starts_with("line {number}: ") and reason.contains(words)
 }
 
 // Each is a reason to refuse a line, and the first that applies is the one to give.
@@ -459,40 +418,30 @@ const endings: List<(Text, Reason?)> = [
   ("# yearly", :stray_hash),
 ]
 
-test "whatever is wrong with a line, its refusal gives just the first reason" with scenarios {
+test "whatever is wrong with a line, its refusal gives just the first reason" {
   (reference, arrow) = (each(references), each(arrows))
-  with_tool(() => {
-    for instrument in instruments {
-      for ending in endings {
-        parts = [reference, arrow, instrument, ending]
-        line = parts.map(part => part.0).join("")
-        ran = run_command("run - s/std", input: "s/std -> a/x\n{line}\n")
-        reasons = Reason.all.filter(reason => parts.any(part => part.1 == reason))
-        expect Reason.all.filter(reason => ran.stderr.contains(reason.words))
-          == reasons.first_items(1)
-        expect ran.exit_code == if reasons.is_empty() { 0 } else { 2 }
-        expect reasons.is_empty() or ran.stderr.starts_with("recall: line 2: ")
-      }
+  for instrument in instruments {
+    for ending in endings {
+      parts = [reference, arrow, instrument, ending]
+      line = parts.map(part => part.0).join("")
+      ran = result_of("run - s/std", input: "s/std -> a/x\n{line}\n")
+      reasons = Reason.all.filter(reason => parts.any(part => part.1 == reason))
+      expect Reason.all.filter(reason => ran.stderr.contains(reason.words))
+        == reasons.first_items(1)
+      expect ran.exit_code == if reasons.is_empty() { 0 } else { 2 }
+      expect reasons.is_empty() or ran.stderr.starts_with("recall: line 2: ")
     }
-  })
+  }
 }
 
-test "bytes that aren't UTF-8 are refused in a name, and ignored in a comment" with scenarios {
-  with_tool(() => {
-    scenarios.write_file("latin1.txt", concat([
-      "a/x -> b/y # ",
-      [0xb5],
-      "g\na/x -> b/",
-      [0xb5],
-      "g",
-    ]))
-    expect run_command("run latin1.txt a/x") == refusal("line 2: expected LAB/NAME -> LAB/NAME")
-  })
+test "bytes that aren't UTF-8 are refused in a name, and ignored in a comment" {
+  file = concat(["a/x -> b/y # ", [0xb5], "g\na/x -> b/", [0xb5], "g"])
+  expect refusal_of("run records.txt a/x", file: file) == "line 2: expected LAB/NAME -> LAB/NAME"
 }
 
-test "--urgent puts an instrument ahead of its lab's others" with scenarios {
+test "--urgent puts an instrument ahead of its lab's others" {
   input = "national/kg -> pharmacy/pipette\nnational/kg -> pharmacy/balance\n"
-  expected = """
+  expect output_of("run - national/kg --urgent pharmacy/balance", input) == """
     Rechecked 3 of 3 on record:
        0.284s  national/kg
        0.768s  pharmacy/balance
@@ -502,15 +451,11 @@ test "--urgent puts an instrument ahead of its lab's others" with scenarios {
     national announced completion at 1.570s
 
     """
-  command = "run - national/kg --urgent pharmacy/balance"
-  with_tool(() => {
-    expect run_command(command, input) == CommandResult { stdout: expected }
-  })
 }
 
-test "an urgent instrument comes after the standard, and passes the recall on" with scenarios {
+test "an urgent instrument comes after the standard, and passes the recall on" {
   input = "a/std -> a/spare\na/std -> a/weights\na/weights -> b/scale\n"
-  expected = """
+  expect output_of("run - a/std --loss 0 --repeat 0 --crash 0 --urgent a/weights", input) == """
     Rechecked 4 of 4 on record:
        0.284s  a/std
        0.648s  a/weights
@@ -521,15 +466,11 @@ test "an urgent instrument comes after the standard, and passes the recall on" w
     a announced completion at 1.644s
 
     """
-  command = "run - a/std --loss 0 --repeat 0 --crash 0 --urgent a/weights"
-  with_tool(() => {
-    expect run_command(command, input) == CommandResult { stdout: expected }
-  })
 }
 
-test "an urgent recheck that a crash interrupts is taken up first" with scenarios {
+test "an urgent recheck that a crash interrupts is taken up first" {
   input = "a/std -> b/x\na/std -> b/y\n"
-  expected = """
+  expect output_of("run - a/std --crash 30 --seed 121 --trace --urgent b/y", input) == """
        0.000s  a crashed before saving
        2.639s  a restarted
        3.066s  rechecked a/std
@@ -555,15 +496,11 @@ test "an urgent recheck that a crash interrupts is taken up first" with scenario
     a announced completion at 5.941s
 
     """
-  command = "run - a/std --crash 30 --seed 121 --trace --urgent b/y"
-  with_tool(() => {
-    expect run_command(command, input) == CommandResult { stdout: expected }
-  })
 }
 
-test "--urgent works with --since" with scenarios {
+test "--urgent works with --since" {
   input = "a/std -> b/x on 2026-02-01\na/std -> b/y on 2026-03-01\na/std -> b/old on 2025-12-31\n"
-  expected = """
+  expect output_of("run - a/std --since 2026-01-01 --urgent b/y", input) == """
     Rechecked 3 of 4 on record:
        0.284s  a/std since 2026-01-01
        0.768s  b/y since 2026-03-01
@@ -573,20 +510,16 @@ test "--urgent works with --since" with scenarios {
     a announced completion at 1.570s
 
     """
-  command = "run - a/std --since 2026-01-01 --urgent b/y"
-  with_tool(() => {
-    expect run_command(command, input) == CommandResult { stdout: expected }
-  })
 }
 
-test "the reference that leads to an urgent instrument is hurried too" with scenarios {
+test "the reference that leads to an urgent instrument is hurried too" {
   input = """
     n/kg -> p/pipette
     n/kg -> p/weights
     p/weights -> p/balance
 
     """
-  expected = """
+  expect output_of("run - n/kg --urgent p/balance", input) == """
     Rechecked 4 of 4 on record:
        0.284s  n/kg
        0.768s  p/weights
@@ -597,13 +530,9 @@ test "the reference that leads to an urgent instrument is hurried too" with scen
     n announced completion at 3.486s
 
     """
-  command = "run - n/kg --urgent p/balance"
-  with_tool(() => {
-    expect run_command(command, input) == CommandResult { stdout: expected }
-  })
 }
 
-test "a loop of references is hurried, also after a restart" with scenarios {
+test "a loop of references is hurried, also after a restart" {
   input = """
     n/kg -> p/pipette
     n/kg -> p/master
@@ -612,7 +541,7 @@ test "a loop of references is hurried, also after a restart" with scenarios {
     p/weights -> p/balance
 
     """
-  expected = """
+  expect output_of("run - n/kg --crash 30 --seed 121 --trace --urgent p/balance", input) == """
        0.000s  n crashed before saving
        2.639s  n restarted
        3.066s  rechecked n/kg
@@ -648,13 +577,9 @@ test "a loop of references is hurried, also after a restart" with scenarios {
     n announced completion at 6.496s
 
     """
-  command = "run - n/kg --crash 30 --seed 121 --trace --urgent p/balance"
-  with_tool(() => {
-    expect run_command(command, input) == CommandResult { stdout: expected }
-  })
 }
 
-test "a reference that an earlier day recalls is hurried" with scenarios {
+test "a reference that an earlier day recalls is hurried" {
   input = """
     n/kg -> p/w on 2026-06-01
     n/kg -> q/y
@@ -664,7 +589,9 @@ test "a reference that an earlier day recalls is hurried" with scenarios {
     q/y -> p/pipette on 2026-03-01
 
     """
-  expected = """
+  command =
+    "run - n/kg --since 2026-01-01 --loss 0 --repeat 0 --crash 0 --seed 3 --urgent p/balance"
+  expect output_of(command, input) == """
     Rechecked 6 of 6 on record:
        0.338s  n/kg since 2026-01-01
        1.073s  q/y since 2026-01-01
@@ -677,14 +604,9 @@ test "a reference that an earlier day recalls is hurried" with scenarios {
     n announced completion at 2.706s
 
     """
-  command =
-    "run - n/kg --since 2026-01-01 --loss 0 --repeat 0 --crash 0 --seed 3 --urgent p/balance"
-  with_tool(() => {
-    expect run_command(command, input) == CommandResult { stdout: expected }
-  })
 }
 
-test "leading to the urgent instrument recalls nothing" with scenarios {
+test "leading to the urgent instrument recalls nothing" {
   input = """
     n/kg -> p/pipette
     n/kg -> p/weights on 2026-06-01
@@ -693,36 +615,25 @@ test "leading to the urgent instrument recalls nothing" with scenarios {
     p/old -> p/balance
 
     """
-  expected = """
+  expect output_of("run - n/kg --since 2026-01-01 --list --urgent p/balance", input) == """
     n/kg since 2026-01-01
     p/pipette since 2026-01-01
     p/weights since 2026-06-01
 
     """
-  command = "run - n/kg --since 2026-01-01 --list --urgent p/balance"
-  with_tool(() => {
-    expect run_command(command, input) == CommandResult { stdout: expected }
-  })
 }
 
 fn pipettes_from(reference: Str, count: Size) -> Text {
   List.filled_by(count, n => "{reference} -> p/pipette{n}\n").join("")
 }
 
-fn rechecked_in_order(summary: Str) -> List<Str> {
-  lines = summary.lines()
-  lines[1..lines.size - 3].filter_map(line => line.words().get(1))
-}
-
-test "a balance and its weights don't wait for 198 pipettes" with scenarios {
+test "a balance and its weights don't wait for 198 pipettes" {
   input = "n/kg -> p/first\nn/kg -> p/weights\n{pipettes_from("n/kg", 198)}p/weights -> p/balance"
-  with_tool(() => {
-    summary = run_command("run - n/kg --urgent p/balance", input).stdout
-    expect rechecked_in_order(summary)[..3] == ["n/kg", "p/weights", "p/balance"]
-  })
+  summary = output_of("run - n/kg --urgent p/balance", input)
+  expect rechecked_in_order(summary)[..3] == ["n/kg", "p/weights", "p/balance"]
 }
 
-test "a balance doesn't wait for 199 pipettes when an earlier day leads to it" with scenarios {
+test "a balance doesn't wait for 199 pipettes when an earlier day leads to it" {
   input = """
     p/std -> p/w on 2026-06-01
     p/std -> q/y
@@ -732,58 +643,44 @@ test "a balance doesn't wait for 199 pipettes when an earlier day leads to it" w
     {pipettes_from("p/std", 199)}
     """
   command = "run - p/std --since 2026-01-01 --loss 0 --crash 0 --urgent p/balance"
-  with_tool(() => {
-    summary = run_command(command, input).stdout
-    order = rechecked_in_order(summary)
+  summary = output_of(command, input)
+  order = rechecked_in_order(summary)
 
-    // The lab gets on with a few pipettes while the earlier day is on its way.
-    expect order[..2] == ["p/std", "p/w"]
-    expect order.find("p/m") is some(at) and at < 15 and order[at + 1] == "p/balance"
-  })
+  // The lab gets on with a few pipettes while the earlier day is on its way.
+  expect order[..2] == ["p/std", "p/w"]
+  expect order.find("p/m") is some(at) and at < 15 and order[at + 1] == "p/balance"
 }
 
-test "--urgent leaves the list sorted" with scenarios {
+test "--urgent leaves the list sorted" {
   input = "a/std -> b/x\na/std -> b/y\na/std -> b/z\n"
-  expected = """
+  expect output_of("run - a/std --list --urgent b/y", input) == """
     a/std
     b/x
     b/y
     b/z
 
     """
-  command = "run - a/std --list --urgent b/y"
-  with_tool(() => {
-    expect run_command(command, input) == CommandResult { stdout: expected }
-  })
 }
 
-test "an urgent instrument that the records don't mention is refused" with scenarios {
+test "an urgent instrument that the records don't mention is refused" {
   name = each("b/balanse", "a/balance", "c/balance", "balance")
-  with_tool(() => {
-    expect run_command("run - a/std --urgent {name}", input: "a/std -> b/balance\n")
-      == refusal("the records don't mention {name}")
-  })
+  expect refusal_of("run - a/std --urgent {name}", input: "a/std -> b/balance\n")
+    == "the records don't mention {name}"
 }
 
-test "the last --urgent counts" with scenarios {
+test "the last --urgent counts" {
   first = each("b/z", "b/unknown")
   input = "a/std -> b/x\na/std -> b/y\na/std -> b/z\n"
-  with_tool(() => {
-    expect run_command("run - a/std --urgent {first} --urgent b/y", input)
-      == CommandResult { stdout: run_command("run - a/std --urgent b/y", input).stdout }
-  })
+  expect output_of("run - a/std --urgent {first} --urgent b/y", input)
+    == output_of("run - a/std --urgent b/y", input)
 }
 
-test "--urgent changes nothing for the standard, or outside the recall" (seed: u64) with scenarios {
+test "--urgent changes nothing for the standard, or outside the recall" (seed: u64) {
   name = each("national/kilogram", "national/thermometer", "bakery/oven-probe")
   command = "run mass.txt national/kilogram --trace --crash 20 --seed {seed}"
-  with_tool(() => {
-    expect run_command("{command} --urgent {name}") == run_command(command)
-  })
+  expect output_of("{command} --urgent {name}") == output_of(command)
 }
 
-test "run --help describes --urgent" with scenarios {
-  with_tool(() => {
-    expect run_command("run --help").stdout.contains("--urgent LAB/NAME  recheck this instrument")
-  })
+test "run --help describes --urgent" {
+  expect output_of("run --help").contains("--urgent LAB/NAME  recheck this instrument")
 }
