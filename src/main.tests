@@ -9,7 +9,7 @@ const mass: Str = embed "../examples/mass.txt"
 const readme: Str = embed "../README.md"
 
 // Runs one command on a new machine, with `input` on standard input and `file` in records.txt.
-pub fn result_of(command: Str, input: [u8] = [], file: [u8] = []) -> CommandResult {
+fn result_of(command: Str, input: [u8] = [], file: [u8] = []) -> CommandResult {
   var result = CommandResult {}
   scenarios.run(main, autostart: false, files: [("mass.txt", mass), ("records.txt", file)], () => {
     result = run_command(command, input)

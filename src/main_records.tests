@@ -1,6 +1,6 @@
 // How the command reads the records, and why it refuses them.
 import server/scenarios
-import ./main { refusal_of, result_of }
+import ./main { output_of, refusal_of }
 
 with scenarios
 
@@ -12,52 +12,31 @@ test "a standard that the records don't mention is refused" {
   expect refusal_of("run mass.txt north/kilogram") == "the records don't mention north/kilogram"
 }
 
-test "a line that isn't a calibration is refused" {
-  expect refusal_of("run - a/x", input: "a/x -> b/y\nb/y c/z\n")
-    == "line 2: expected LAB/NAME -> LAB/NAME"
-}
-
-test "bytes that aren't UTF-8 are refused in a name, and ignored in a comment" {
-  file = concat(["a/x -> b/y # ", [0xb5], "g\na/x -> b/", [0xb5], "g"])
-  expect refusal_of("run records.txt a/x", file: file) == "line 2: expected LAB/NAME -> LAB/NAME"
-}
-
-test "a bad day in the records is refused" {
-  options = each("", " --list", " --since 2026-01-01")
-  expect refusal_of(
-    "run - a/std{options}",
-    input: "a/std -> b/x on 2000-02-29\nb/x -> c/x on 2100-02-29\n",
-  ) == "line 2: expected a real date, as YYYY-MM-DD, after \"on\""
-}
-
-test "two instruments whose names differ after a # aren't recalled as one" {
-  expect refusal_of("run - a/x", input: "a/x -> b/SN#123\na/x -> b/SN#456\n")
-    == "line 1: remove the # from the name, or put a space on each side to begin a comment"
-}
-
-test "a long arrow doesn't leave instruments out of a recall" {
-  expect refusal_of("run - b/y", input: "a/x-->b/y\nb/y-->c/z\n")
-    == "line 1: a mark touches the arrow; write just ->, with a space on each side"
-}
-
-test "a refusal names what's wrong with the line" {
-  (input, number, words) = each(
-    ("a/x -> b/y on 2026-01-01 #yearly\n", 1, "#"),
-    ("a/x -> b/SN#123\n", 1, "#"),
-    ("a/x-->b/y\n", 1, "arrow"),
-    ("a/x -> b/y\n# note\rb/y -> c/z\n", 2, "carriage return"),
-  )
-  reason = refusal_of("run - a/x", input)
-  expect reason.starts_with("line {number}: ") and reason.contains(words)
-}
-
 // Each is a reason to refuse a line, and the first that applies is the one to give.
 table Reason      | words: Str {
-  carriage_return | "carriage return"
-  stray_hash      | "#"
-  touched_arrow   | "arrow"
-  wrong_day       | "date"
-  wrong_name      | "LAB/NAME"
+  carriage_return | "found a lone carriage return; remove it, or end the line with LF or CR LF"
+  stray_hash      | "remove the # from the name, or put a space on each side to begin a comment"
+  touched_arrow   | "a mark touches the arrow; write just ->, with a space on each side"
+  wrong_day       | "expected a real date, as YYYY-MM-DD, after \"on\""
+  wrong_name      | "expected LAB/NAME -> LAB/NAME"
+}
+
+// Records, with the number of their first bad line and what's wrong with it.
+const bad_records: List<(Text, Int, Reason)> = [
+  ("a/x -> b/y\n# note\rb/y -> c/z\n", 2, :carriage_return),
+  ("a/x -> b/y on 2026-01-01 #yearly\n", 1, :stray_hash),
+  ("a/x -> b/SN#123\n", 1, :stray_hash),
+  ("a/x -> b/SN#123\na/x -> b/SN#456\n", 1, :stray_hash),  // These mustn't be recalled as one.
+  ("a/x-->b/y\n", 1, :touched_arrow),
+  ("a/x-->b/y\nb/y-->c/z\n", 1, :touched_arrow),  // As "b/y-", that would leave c/z out.
+  ("a/std -> b/x on 2000-02-29\nb/x -> c/x on 2100-02-29\n", 2, :wrong_day),
+  ("a/x -> b/y\nb/y c/z\n", 2, :wrong_name),
+]
+
+test "a refusal gives the first bad line and its reason, whatever the standard or options" {
+  (input, number, reason) = each(bad_records)
+  (standard, options) = (each("a/x", "a/std", "b/y"), each("", " --list", " --since 2026-01-01"))
+  expect refusal_of("run - {standard}{options}", input) == "line {number}: {reason.words}"
 }
 
 // Ways to write each part of a line, some of which only look wrong.
@@ -102,13 +81,16 @@ test "whatever is wrong with a line, its refusal gives just the first reason" {
   for instrument in instruments {
     for ending in endings {
       parts = [reference, arrow, instrument, ending]
-      line = parts.map(part => part.0).join("")
-      ran = result_of("run - s/std", input: "s/std -> a/x\n{line}\n")
-      reasons = Reason.all.filter(reason => parts.any(part => part.1 == reason))
-      expect Reason.all.filter(reason => ran.stderr.contains(reason.words))
-        == reasons.first_items(1)
-      expect ran.exit_code == if reasons.is_empty() { 0 } else { 2 }
-      expect reasons.is_empty() or ran.stderr.starts_with("recall: line 2: ")
+      input = "s/std -> a/x\n{parts.map(part => part.0).join("")}\n"
+      match Reason.all.first_where(reason => parts.any(part => part.1 == reason)) {
+        some(reason) => expect refusal_of("run - s/std", input) == "line 2: {reason.words}"
+        none => expect output_of("run - s/std", input).starts_with("Rechecked ")
+      }
     }
   }
+}
+
+test "bytes that aren't UTF-8 are refused in a name, and ignored in a comment" {
+  file = concat(["a/x -> b/y # ", [0xb5], "g\na/x -> b/", [0xb5], "g"])
+  expect refusal_of("run records.txt a/x", file: file) == "line 2: expected LAB/NAME -> LAB/NAME"
 }
