@@ -156,3 +156,14 @@ test "invent prints as many calibrations as were asked for" {
   expect output_of("invent --labs 1 --instruments 1 --calibrations 2")
     == "lab1/gauge1 -> lab1/gauge1\n".repeat(2)
 }
+
+test "a seed always invents the same records" {
+  expect output_of("invent --labs 3 --instruments 2 --calibrations 5 --seed 7") == """
+    lab1/gauge1 -> lab3/gauge1
+    lab3/gauge2 -> lab3/gauge2
+    lab1/gauge1 -> lab2/gauge1
+    lab2/gauge2 -> lab3/gauge2
+    lab2/gauge2 -> lab1/gauge1
+
+    """
+}

@@ -22,6 +22,34 @@ test "without --since, days limit nothing" {
     """
 }
 
+test "without --since, the last in a queue takes the place of each one that leaves" {
+  input = """
+    a/std -> a/p
+    a/std -> a/q
+    a/std -> a/r
+    a/std -> a/s
+    a/std -> a/t
+    a/p -> a/u
+    a/t -> a/v
+
+    """
+  expect output_of("run - a/std --calm-after 0s", input) == """
+    Rechecked 8 of 8 on record:
+       0.367s  a/std
+       0.651s  a/p
+       0.959s  a/t
+       1.185s  a/u
+       1.549s  a/v
+       1.663s  a/s
+       1.745s  a/r
+       1.966s  a/q
+    Messages: 0 sent, 0 retried, 0 lost, 0 repeated
+    Crashes: 0, of which 0 interrupted a recheck
+    a announced completion at 1.966s
+
+    """
+}
+
 test "without --since, days don't change the order of a lab's rechecks" {
   input = """
     a/std -> a/v on 2026-01-03
@@ -179,6 +207,81 @@ test "the earliest of several working standards gives a loop its day" {
     maker/w1 since 2026-01-02
     maker/w2 since 2026-01-03
     maker/w3 since 2026-01-04
+
+    """
+}
+
+// The order of the work with --since
+
+test "a lab rechecks its earliest days first, and ties in a fixed mixed order" {
+  input = """
+    a/std -> a/late on 2026-09-01
+    a/std -> a/p on 2026-05-01
+    a/std -> a/q on 2026-05-01
+    a/std -> a/r on 2026-05-01
+    a/std -> a/s on 2026-05-01
+    a/std -> a/early on 2026-02-01
+    a/early -> a/next
+
+    """
+  expect output_of("run - a/std --calm-after 0s --since 2026-01-01", input) == """
+    Rechecked 8 of 8 on record:
+       0.367s  a/std since 2026-01-01
+       0.651s  a/early since 2026-02-01
+       0.959s  a/next since 2026-02-01
+       1.185s  a/p since 2026-05-01
+       1.549s  a/r since 2026-05-01
+       1.663s  a/s since 2026-05-01
+       1.745s  a/q since 2026-05-01
+       1.966s  a/late since 2026-09-01
+    Messages: 0 sent, 0 retried, 0 lost, 0 repeated
+    Crashes: 0, of which 0 interrupted a recheck
+    a announced completion at 1.966s
+
+    """
+}
+
+test "an earlier day that comes after a recheck is passed on without another" {
+  input = """
+    a/std -> b/w on 2026-06-01
+    a/std -> a/y
+    a/y -> b/w on 2026-02-01
+    b/w -> c/x
+
+    """
+  expect output_of("run - a/std --calm-after 0s --seed 6 --trace --since 2026-01-01", input) == """
+       0.395s  rechecked a/std
+       0.395s  sent notice to b about a/std since 2026-01-01
+       0.443s  received notice to b about a/std since 2026-01-01
+       0.443s  b took a as its parent
+       0.556s  rechecked b/w
+       0.556s  sent notice to c about b/w since 2026-06-01
+       0.569s  received notice to c about b/w since 2026-06-01
+       0.569s  c took b as its parent
+       0.639s  rechecked c/x
+       0.639s  sent ack from c about b/w since 2026-06-01
+       0.646s  received ack from c about b/w since 2026-06-01
+       0.646s  sent ack from b about a/std since 2026-01-01
+       0.688s  received ack from b about a/std since 2026-01-01
+       0.841s  rechecked a/y
+       0.841s  sent notice to b about a/y since 2026-01-01
+       0.890s  received notice to b about a/y since 2026-01-01
+       0.890s  b took a as its parent
+       0.890s  sent notice to c about b/w since 2026-02-01
+       0.938s  received notice to c about b/w since 2026-02-01
+       0.938s  sent ack from c about b/w since 2026-02-01
+       0.956s  received ack from c about b/w since 2026-02-01
+       0.956s  sent ack from b about a/y since 2026-01-01
+       0.973s  received ack from b about a/y since 2026-01-01
+       0.973s  a announced completion
+    Rechecked 4 of 4 on record:
+       0.395s  a/std since 2026-01-01
+       0.556s  b/w since 2026-02-01
+       0.639s  c/x since 2026-02-01
+       0.841s  a/y since 2026-01-01
+    Messages: 8 sent, 0 retried, 0 lost, 0 repeated
+    Crashes: 0, of which 0 interrupted a recheck
+    a announced completion at 0.973s
 
     """
 }

@@ -4,6 +4,18 @@ import ./main { output_of, refusal_of }
 
 with scenarios
 
+test "a file may have a byte order mark, CR LF, tabs, comments and no last line end" {
+  file = [
+    "\u{feff}# Mass",
+    "",
+    "n/kg->p/w-1.a\t# yearly",
+    "  p/w-1.a\t->\tp/W_2\ton\t2024-02-29",
+    "p/w_2 -> q/x",
+    "p/W_2 -> on/on",
+  ].join("\r\n")
+  expect output_of("run records.txt n/kg --list", file: file) == "n/kg\non/on\np/W_2\np/w-1.a\n"
+}
+
 test "a file that's missing is refused" {
   expect refusal_of("run missing a/x") == "\"missing\": no such file or folder"
 }
@@ -30,6 +42,7 @@ const bad_records: List<(Text, Int, Reason)> = [
   ("a/x-->b/y\n", 1, :touched_arrow),
   ("a/x-->b/y\nb/y-->c/z\n", 1, :touched_arrow),  // As "b/y-", that would leave c/z out.
   ("a/std -> b/x on 2000-02-29\nb/x -> c/x on 2100-02-29\n", 2, :wrong_day),
+  ("a/std -> b/y\n\n# note\na/std -> nolab on 2026-02-30\n", 4, :wrong_day),
   ("a/x -> b/y\nb/y c/z\n", 2, :wrong_name),
 ]
 

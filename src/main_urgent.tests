@@ -220,6 +220,31 @@ test "a balance doesn't wait for 199 pipettes when an earlier day leads to it" {
   expect order.find("p/m") is some(at) and at < 15 and order[at + 1] == "p/balance"
 }
 
+test "once the urgent instrument is rechecked, no more are hurried" {
+  input = """
+    a/std -> a/pipette on 2026-02-01
+    a/std -> a/balance on 2026-05-01
+    a/std -> a/weights on 2026-04-01
+    a/weights -> a/balance on 2026-06-01
+    a/weights -> a/master on 2026-04-02
+    a/master -> a/balance on 2026-06-01
+
+    """
+  command = "run - a/std --calm-after 0s --since 2026-01-01 --urgent a/balance"
+  expect output_of(command, input) == """
+    Rechecked 5 of 5 on record:
+       0.367s  a/std since 2026-01-01
+       0.651s  a/balance since 2026-05-01
+       0.959s  a/weights since 2026-04-01
+       1.185s  a/pipette since 2026-02-01
+       1.549s  a/master since 2026-04-02
+    Messages: 0 sent, 0 retried, 0 lost, 0 repeated
+    Crashes: 0, of which 0 interrupted a recheck
+    a announced completion at 1.549s
+
+    """
+}
+
 test "leading to the urgent instrument recalls nothing" {
   input = """
     n/kg -> p/pipette
@@ -243,6 +268,11 @@ test "an urgent instrument that the records don't mention is refused" {
   name = each("b/balanse", "a/balance", "c/balance", "balance")
   expect refusal_of("run - a/std --urgent {name}", input: "a/std -> b/balance\n")
     == "the records don't mention {name}"
+}
+
+test "an unknown standard is reported ahead of an unknown urgent instrument" {
+  expect refusal_of("run - a/stdd --urgent b/yy", input: "a/std -> b/y\n")
+    == "the records don't mention a/stdd"
 }
 
 test "the last --urgent counts" {
