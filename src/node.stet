@@ -8,7 +8,8 @@
 // - keep resending each notice in `unanswered`, at the waits that are given below.
 // A restart needs no rule of its own, since those last three pick up whatever was interrupted.
 import ./days { Day }
-import ./leaders { Leaders, reference_leads_too }
+import ./leaders { are_leaders_of, leaders_of, reference_leads_too }
+import ./pending_dates { PendingDate, PendingDates, is_between }
 import ./queue { Queue }
 import ./records { Calibration, Instrument, Lab, Records, Suspicion }
 
@@ -45,8 +46,9 @@ pub type Suspects = Map<Instrument, Day>
 pub type Node {
   pub readonly lab: Lab,
   pub readonly records: Records,
-  pub readonly urgent: Instrument?,  // the lab's own instrument that can't wait
-  pub readonly leaders: Leaders,     // that one, and those that lead to it
+  pub readonly urgent: Instrument?,          // the lab's own instrument that can't wait
+  pub readonly leaders: Set<Instrument>,     // that one, and those that lead to it
+  pub readonly pending_dates: PendingDates,  // between leaders, and yet to pass the recall on
   pub readonly role: Role = :idle,
   pub readonly heard: Suspects = Map(),      // named in notices, and looked up in the records
   pub readonly waiting: Queue = Queue(),     // recalled, and not yet rechecked
@@ -55,13 +57,14 @@ pub type Node {
   pub readonly unanswered: Set<Notice> = Set(),
   pub readonly has_announced: Bool = false,
 }
-  claim if @urgent is some(urgent) { @leaders.are_those_of(urgent, @records) }
-  claim @lists_unfollowed()
+  claim if @urgent is some(urgent) { are_leaders_of(@leaders, urgent, @records) }
+  claim @lists_pending_dates()
   claim @has_hurried_leaders()
 
 // A lab that hasn't heard of the recall.
 pub fn Node.new(lab: Lab, take records: Records, urgent: Instrument? = none) -> Node {
-  Node { lab, leaders: Leaders(urgent, records), records, urgent }
+  leaders = leaders_of(urgent, records)
+  Node { lab, pending_dates: PendingDates(leaders, records), leaders, records, urgent }
 }
 
 // The lab that has found its standard to be wrong.
@@ -121,6 +124,16 @@ pub fn Node.next_earlier_day(self) -> Suspicion? {
 
 fn Node.hurries(self, instrument: Instrument) -> Bool {
   @urgent is some(urgent) and not @rechecked.has(urgent) and @leaders.has(instrument)
+}
+
+// Whether an earlier day might recall a leader that the later day `known` didn't. Both days go down
+// the same undated calibrations, so that takes a dated one which lies between them.
+fn Node.may_recall_leader(self, earlier: Suspicion, known: Day) -> Bool {
+  claim result
+    == (@leaders.has(earlier.instrument)
+      and not @pending_dates.have_none_between(earlier.since, known))
+
+  @leaders.has(earlier.instrument) and @pending_dates.have_any_between(earlier.since, known)
 }
 
 // Whether the lab has an urgent instrument that the recall hasn't reached.
@@ -208,7 +221,7 @@ fn Node.pass_on(edit self, suspicion: Suspicion) -> List<Message> {
     rechecked: @rechecked,
     backlog: @backlog,
     unanswered: @unanswered,
-    leaders: @leaders,
+    pending_dates: @pending_dates,
   })
 
   claim takes_in(old @rechecked, suspicion, @rechecked)
@@ -224,7 +237,7 @@ fn Node.pass_on(edit self, suspicion: Suspicion) -> List<Message> {
 
   found = @records.look_up(suspicion, known: @rechecked.get(suspicion.instrument))
   @rechecked[suspicion.instrument] = suspicion.since
-  @leaders.follow(suspicion.instrument, found)
+  if @leaders.has(suspicion.instrument) { @pending_dates.strike_off(suspicion.instrument, found) }
   @recall_own_instruments(found)
   @notify_customers(suspicion, found)
 }
@@ -244,7 +257,7 @@ fn Node.recall_own_instruments(edit self, found: [Suspicion]) {
     if instrument.lab != @lab { continue }
     if @rechecked.get(instrument) is some(known) {
       if since < known {
-        @backlog.add(suspicion, @leaders.may_recall_more(suspicion, known))
+        @backlog.add(suspicion, @may_recall_leader(suspicion, known))
       }
     } else {
       @waiting.add(suspicion, @hurries(instrument))

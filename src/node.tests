@@ -138,3 +138,16 @@ test "an earlier day goes ahead of the queue only if it may recall the urgent in
   _ = node.finish_recheck(b1)
   expect node.next_earlier_day() is none
 }
+
+test "a day may recall another leader only if it moves back past a pending date" {
+  (b2, b3) = (Instrument { lab: 1, serial: 2 }, Instrument { lab: 1, serial: 3 })
+  calibrations = calibrations_of([(b0, b2)]) + dated([(b2, b1, 5), (b0, b3, 8), (a0, b0, 8)])
+  var node = Node(1, share_out(calibrations, 3)[1], urgent: b1)
+  expect node.may_recall_leader(from(5, b0), known: 6)
+  expect not node.may_recall_leader(from(6, b0), known: 9)
+  expect not node.may_recall_leader(from(4, b0), known: 5)
+  expect not node.may_recall_leader(from(5, b3), known: 6)
+
+  node.pending_dates.strike_off(b2, [from(5, b1)])
+  expect not node.may_recall_leader(from(5, b0), known: 6)
+}

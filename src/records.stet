@@ -118,7 +118,8 @@ fn Records.undated_from(self, reference: Instrument) -> [Instrument] {
   if @undated.get(reference) is some(instruments) { instruments } else { [] }
 }
 
-fn Records.dated_from(self, reference: Instrument) -> [Suspicion] {
+// What each dated calibration from the reference would pass on, in order of days.
+pub fn Records.dated_from(self, reference: Instrument) -> [Suspicion] {
   if @dated.get(reference) is some(suspicions) { suspicions } else { [] }
 }
 

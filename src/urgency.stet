@@ -27,11 +27,11 @@ pub spec fn Node.holds_back_leader(self) -> Bool {
 }
 
 // Each dated calibration among the leaders is listed until it has passed the recall on.
-spec fn Node.lists_unfollowed(self) -> Bool {
+spec fn Node.lists_pending_dates(self) -> Bool {
   every each: Calibration {
-    if @leaders.are_linked_by(each, @records) and each.day is some(since) {
-      latest = Suspicion { since, instrument: each.reference }
-      @leaders.is_unfollowed(latest) or covers(@rechecked, latest)
+    if is_between(each, @leaders, @records) and each.day is some(day) {
+      @pending_dates.has(PendingDate { day, reference: each.reference })
+        or covers(@rechecked, Suspicion { since: day, instrument: each.reference })
     }
   }
 }
@@ -39,7 +39,7 @@ spec fn Node.lists_unfollowed(self) -> Bool {
 // The instrument has been rechecked, and the day doesn't move back past any of those dates.
 spec fn Node.can_wait(self, suspicion: Suspicion) -> Bool {
   @rechecked.get(suspicion.instrument) is some(known)
-    and @leaders.have_no_date_between(suspicion.since, known)
+    and @pending_dates.have_none_between(suspicion.since, known)
 }
 
 spec fn Node.has_hurried_leaders(self) -> Bool {
@@ -78,7 +78,7 @@ proof fn unhurried_days_recall_no_leader(node: Node, to: Suspicion, links: Int) 
       unhurried_days_recall_no_leader(node, from, links - 1)
       known = Suspicion { ..from, since: node.rechecked[from.instrument] }
       if node.records.show(from.instrument, to.instrument, to.since) {
-        // The day doesn't move back past this date, so the calibration has been followed already.
+        // The day doesn't move back past this date, so it has passed the recall on already.
         prove node.is_affected(to, known)
       } else {
         // An undated calibration has already passed on the known day.
