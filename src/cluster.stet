@@ -6,7 +6,7 @@
 import ./days { Day }
 import ./leaders { leads_to }
 import ./node { Message, Node, Notice, Suspects, covers, is_passing_step, is_receive_step, lists }
-import ./records { Calibration, Instrument, Lab, Records, Suspicion }
+import ./records { Calibration, ChainLength, Instrument, Lab, Records, Suspicion }
 
 part guarantees, invariants, progress, reach
 

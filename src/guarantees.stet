@@ -27,14 +27,12 @@ spec fn traces_within(
     })
 }
 
-spec data Chain { links: Int }
-
 pub spec fn traces_back(
   calibrations: [Calibration],
   standard: Suspicion,
   suspicion: Suspicion,
 ) -> Bool {
-  any chain: Chain {
+  any chain: ChainLength {
     traces_within(calibrations, standard, suspicion, chain.links)
   }
 }
@@ -79,7 +77,7 @@ pub proof fn reaches_exactly_what_traces_back(cluster: Cluster, suspicion: Suspi
   claim if cluster.is_announced() and is_traced {
     cluster.rechecks.has(instrument) and cluster.day_of(instrument) <= suspicion.since
   } by {
-    prove every chain: Chain {
+    prove every chain: ChainLength {
       if traces_within(cluster.calibrations, cluster.standard, suspicion, chain.links) {
         cluster.has_passed_on(suspicion)
       }

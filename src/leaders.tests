@@ -1,3 +1,4 @@
+import ./node { Node }
 import ./records { share_out }
 import ./samples { a0, b0, b1, c0, calibrations_of, dated }
 
@@ -9,5 +10,5 @@ test "a chain leads to the urgent instrument whatever its days, unless it leaves
     + calibrations_of([(b0, b2), (a0, b2), (b3, c0), (c0, b1), (b1, b3)])
   records = share_out(calibrations, 3)[1]
   expect leaders_of(b1, records) == Set.of([b0, b1, b2])
-  expect leaders_of(none, records).is_empty()
+  expect Node(1, records, urgent: none).leaders.is_empty()
 }

@@ -11,7 +11,7 @@ import ./days { Day }
 import ./leaders { are_leaders_of, leaders_of, reference_leads_too }
 import ./pending_dates { PendingDate, PendingDates, is_between }
 import ./queue { Queue }
-import ./records { Calibration, Instrument, Lab, Records, Suspicion }
+import ./records { Calibration, ChainLength, Instrument, Lab, Records, Suspicion }
 
 part steps, urgency
 
@@ -59,11 +59,12 @@ pub type Node {
 }
   claim if @urgent is some(urgent) { are_leaders_of(@leaders, urgent, @records) }
   claim @lists_pending_dates()
-  claim @has_hurried_leaders()
+  claim @hurries_just_the_waiting_leaders()
+  claim @hurries_days_that_cannot_wait()
 
 // A lab that hasn't heard of the recall.
 pub fn Node.new(lab: Lab, take records: Records, urgent: Instrument? = none) -> Node {
-  leaders = leaders_of(urgent, records)
+  leaders: Set<Instrument> = if urgent is some(own) { leaders_of(own, records) } else { Set() }
   Node { lab, pending_dates: PendingDates(leaders, records), leaders, records, urgent }
 }
 

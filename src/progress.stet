@@ -79,7 +79,7 @@ proof fn is_counted(calibrations: [Calibration], standard: Suspicion, suspicion:
       or any link in calibrations { link.instrument == suspicion.instrument })
   claim has_place
 
-  prove every chain: Chain {
+  prove every chain: ChainLength {
     if traces_within(calibrations, standard, suspicion, chain.links) { has_place }
   } by {
     chain_has_possible_day(calibrations, standard, suspicion, chain.links)

@@ -98,12 +98,12 @@ proof fn suspicion_spreads(calibrations: [Calibration], standard: Suspicion, fro
       traces_back(calibrations, standard, to)
     }
   } by {
-    prove every chain: Chain {
+    prove every chain: ChainLength {
       if traces_within(calibrations, standard, from, chain.links) {
         traces_back(calibrations, standard, to)
       }
     } by {
-      chain_traces_back(calibrations, standard, to, Chain { links: max(chain.links, 0) + 1 })
+      chain_traces_back(calibrations, standard, to, ChainLength { links: max(chain.links, 0) + 1 })
     }
   }
 }
@@ -112,7 +112,7 @@ proof fn chain_traces_back(
   calibrations: [Calibration],
   standard: Suspicion,
   suspicion: Suspicion,
-  chain: Chain,
+  chain: ChainLength,
 ) {
   require traces_within(calibrations, standard, suspicion, chain.links)
   claim traces_back(calibrations, standard, suspicion)

@@ -12,6 +12,10 @@ pub data Calibration { reference: Instrument, instrument: Instrument, day: Day? 
 // `instrument` is suspect from the day `since` on.
 pub data Suspicion { since: Day, instrument: Instrument }
 
+// How many calibrations a chain has, for claims about a chain of any length. `any links: Int` would
+// stop at 64 bits, so a proof couldn't always add a link. An Int in a spec type has no limit.
+pub spec data ChainLength { links: Int }
+
 Instrument is Ordered
 Suspicion is Ordered
 

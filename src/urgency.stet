@@ -12,12 +12,12 @@ spec fn Node.holds_back_within(self, suspicion: Suspicion, links: Int) -> Bool {
     })
 }
 
-spec data Reach { since: Day, links: Int }
-
 // The instrument isn't recalled, but would be if the lab passed on all of its earlier days.
 pub spec fn Node.holds_back(self, instrument: Instrument) -> Bool {
-  not @waiting.days.has(instrument) and not @rechecked.has(instrument) and any reach: Reach {
-    @holds_back_within(Suspicion { since: reach.since, instrument }, reach.links)
+  not @waiting.days.has(instrument) and not @rechecked.has(instrument) and any since: Day {
+    any chain: ChainLength {
+      @holds_back_within(Suspicion { since, instrument }, chain.links)
+    }
   }
 }
 
@@ -42,17 +42,22 @@ spec fn Node.can_wait(self, suspicion: Suspicion) -> Bool {
     and @pending_dates.have_none_between(suspicion.since, known)
 }
 
-spec fn Node.has_hurried_leaders(self) -> Bool {
-  (every each: Suspicion {
+// In the queue of rechecks, the leaders and no others are hurried, until the urgent one is done.
+spec fn Node.hurries_just_the_waiting_leaders(self) -> Bool {
+  every each: Suspicion {
+    if @waiting.has(each) and @urgent is some(urgent) and not @rechecked.has(urgent) {
+      @waiting.is_hurried(each) == @leaders.has(each.instrument)
+    }
+  }
+}
+
+// In the backlog, each of a leader's earlier days is hurried unless it can wait.
+spec fn Node.hurries_days_that_cannot_wait(self) -> Bool {
+  every each: Suspicion {
     if @backlog.has(each) and @leaders.has(each.instrument) {
       @backlog.is_hurried(each) or @can_wait(each)
     }
-  })
-    and every each: Suspicion {
-      if @waiting.has(each) and @urgent is some(urgent) and not @rechecked.has(urgent) {
-        @waiting.is_hurried(each) == @leaders.has(each.instrument)
-      }
-    }
+  }
 }
 
 // Days that can wait lead only to others that can, or to instruments that are already waiting.
@@ -106,19 +111,14 @@ proof fn only_hurried_days_recall_leaders(node: Node) {
   if node.is_consistent()
       and node.urgent is not none
       and every each: Suspicion { not node.backlog.is_hurried(each) } {
-    prove every instrument: Instrument {
-      every reach: Reach {
-        if node.leaders.has(instrument)
-            and node.holds_back_within(Suspicion { since: reach.since, instrument }, reach.links) {
-          node.waiting.days.has(instrument) or node.rechecked.has(instrument)
+    prove every to: Suspicion {
+      every chain: ChainLength {
+        if node.leaders.has(to.instrument) and node.holds_back_within(to, chain.links) {
+          node.waiting.days.has(to.instrument) or node.rechecked.has(to.instrument)
         }
       }
     } by {
-      unhurried_days_recall_no_leader(
-        node,
-        Suspicion { since: reach.since, instrument },
-        reach.links,
-      )
+      unhurried_days_recall_no_leader(node, to, chain.links)
     }
   }
 }
