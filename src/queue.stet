@@ -5,17 +5,17 @@ import sorted { SortedMap }
 import ./days { Day, always }
 import ./records { Instrument, Suspicion }
 
-// Turns are taken in the order of these fields.
-data Turn { can_wait: Bool, since: Day, lot: u64, instrument: Instrument }
+// Turns are taken in the order of these fields, so the hurried lane, which is 0, comes first.
+data Turn { lane: u8, since: Day, lot: u64, instrument: Instrument }
 
 Turn is Ordered
 
 // Instruments with the same day go by lot. They may lead to different days further on, and in the
 // order of the records each of those could be earlier than the last. By lot, few are.
-fn turn_of(suspicion: Suspicion, can_wait: Bool) -> Turn {
+fn turn_of(suspicion: Suspicion, is_hurried: Bool) -> Turn {
   Suspicion { since, instrument } = suspicion
   var rng = random.new(instrument.serial)
-  Turn { can_wait, since, lot: rng.next(), instrument }
+  Turn { lane: if is_hurried { 0 } else { 1 }, since, lot: rng.next(), instrument }
 }
 
 // Without days there's nothing to sort, so only hurried instruments have turns. The others come out
@@ -25,7 +25,7 @@ pub type Queue { pub readonly days: Map<Instrument, Day>, turns: SortedMap<Turn,
   claim every turn: Turn {
     suspicion = Suspicion { since: turn.since, instrument: turn.instrument }
     if @turns.has(turn) {
-      @has(suspicion) and turn == turn_of(suspicion, turn.can_wait)
+      @has(suspicion) and turn == turn_of(suspicion, is_hurried: turn.lane == 0)
     }
   }
 
@@ -48,7 +48,7 @@ pub fn Queue.has(self, suspicion: Suspicion) -> Bool {
 pub fn Queue.is_hurried(self, suspicion: Suspicion) -> Bool {
   claim if result { @has(suspicion) }
 
-  @turns.has(turn_of(suspicion, can_wait: false))
+  @turns.has(turn_of(suspicion, is_hurried: true))
 }
 
 pub fn Queue.is_empty(self) -> Bool { @days.is_empty() }
@@ -96,7 +96,7 @@ pub fn Queue.add(edit self, suspicion: Suspicion, is_hurried: Bool) {
   }
 
   @days[instrument] = since
-  if is_hurried or since != always { _ = @turns.put(turn_of(suspicion, not is_hurried), ()) }
+  if is_hurried or since != always { _ = @turns.put(turn_of(suspicion, is_hurried), ()) }
 }
 
 pub fn Queue.remove(edit self, suspicion: Suspicion) {
@@ -116,6 +116,6 @@ pub fn Queue.remove(edit self, suspicion: Suspicion) {
 
 fn remove_turn(edit turns: SortedMap<Turn, ()>, suspicion: Suspicion) {
   if turns.is_empty() { return }
-  _ = turns.remove(turn_of(suspicion, can_wait: false))
-  _ = turns.remove(turn_of(suspicion, can_wait: true))
+  _ = turns.remove(turn_of(suspicion, is_hurried: true))
+  _ = turns.remove(turn_of(suspicion, is_hurried: false))
 }
