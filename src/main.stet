@@ -6,7 +6,7 @@ import ./faults { Faults }
 import ./invent { Plan }
 import ./records { Instrument, Suspicion, without_days }
 import ./register { Register }
-import ./report { Summary }
+import ./report { Report }
 import ./simulation { Simulation }
 
 // Spreads a calibration recall between labs, over an unreliable simulated network.
@@ -53,7 +53,11 @@ fn run(file: cli.FileOrDash, standard_name: Str, options: Run, faults: Faults) -
   }
 
   cluster = start_recall(everyone, standard, options.since, urgent)
-  print_run(Simulation(cluster, faults, options.seed), everyone, options)
+  print_run(
+    Simulation(cluster, faults, options.seed),
+    Report(everyone, options.since is not none),
+    options,
+  )
   0
 }
 
@@ -74,20 +78,16 @@ fn start_recall(
   Cluster(everyone.lab_count(), without_days(everyone.calibrations), suspicion, urgent)
 }
 
-fn print_run(take simulation: Simulation, names: Register, options: Run) {
-  shows_days = options.since is not none
-  var summary = Summary(shows_days)
+fn print_run(take simulation: Simulation, take report: Report, options: Run) {
   io.with_stdout(print => {
     while simulation.step() {
       for event in simulation.events {
-        summary.add(simulation.now, event)
-        if options.trace {
-          print(report.trace_line(names, simulation.now, event, shows_days))
-        }
+        report.add(simulation.now, event)
+        if options.trace { print(report.trace_line(simulation.now, event)) }
       }
     }
 
     cluster = simulation.cluster
-    print(if options.list { summary.list(names, cluster) } else { summary.text(names, cluster) })
+    print(if options.list { report.list(cluster) } else { report.summary(cluster) })
   })
 }

@@ -6,46 +6,9 @@ import ./records { Instrument, Lab }
 import ./register { Register }
 import ./simulation { Event }
 
-pub fn trace_line(register: Register, now: Duration, event: Event, shows_days: Bool) -> Text {
-  "{seconds(now).pad_start(9)}  {describe(register, event, shows_days)}\n"
-}
-
-fn describe(register: Register, event: Event, shows_days: Bool) -> Text {
-  match event {
-    :sent(message) => "sent {describe_message(register, message, shows_days)}"
-    :retried(notice) => "retried {describe_message(register, :notice(notice), shows_days)}"
-    :lost(message) => "lost {describe_message(register, message, shows_days)}"
-    :repeated(message) => "repeated {describe_message(register, message, shows_days)}"
-    :received(message) => "received {describe_message(register, message, shows_days)}"
-    :took_parent(notice) =>
-      "{register.lab_name(notice.to)} took {register.lab_name(notice.suspect.lab)} as its parent"
-    :rechecked(instrument) => "rechecked {register.full_name(instrument)}"
-    :announced(lab) => "{register.lab_name(lab)} announced completion"
-    :crashed(lab, :before_saving) => "{register.lab_name(lab)} crashed before saving"
-    :crashed(lab, :after_saving) => "{register.lab_name(lab)} crashed after saving"
-    :interrupted(instrument) => "interrupted the recheck of {register.full_name(instrument)}"
-    :restarted(lab) => "{register.lab_name(lab)} restarted"
-  }
-}
-
-fn describe_message(register: Register, message: Message, shows_days: Bool) -> Text {
-  (kind, notice) = match message {
-    :notice(sent) => ("notice to", sent)
-    :ack(answered) => ("ack from", answered)
-  }
-
-  suspect = describe_suspect(register, notice.suspect, notice.since, shows_days)
-  "{kind} {register.lab_name(notice.to)} about {suspect}"
-}
-
-fn describe_suspect(register: Register, suspect: Instrument, since: Day, shows_days: Bool) -> Text {
-  name = register.full_name(suspect)
-  if shows_days { "{name} since {days.format(since)}" } else { name }
-}
-
-fn seconds(time: Duration) -> Text { "{time.ms() / 1000}.{(time.ms() % 1000).zero_pad(3)}s" }
-
-pub type Summary {
+// The first two fields say how to word things, and the rest are what has been seen of the run.
+pub type Report {
+  register: read Register,
   shows_days: Bool,
   rechecks: List<(Duration, Instrument)> = [],
   announcement: (Duration, Lab)? = none,
@@ -57,9 +20,11 @@ pub type Summary {
   interrupted: Int = 0,
 }
 
-pub fn Summary.new(shows_days: Bool) -> Summary { Summary { shows_days } }
+pub fn Report.new(register: Register, shows_days: Bool) -> Report {
+  Report { register, shows_days }
+}
 
-pub fn Summary.add(edit self, now: Duration, event: Event) {
+pub fn Report.add(edit self, now: Duration, event: Event) {
   match event {
     :rechecked(instrument) => @rechecks.push((now, instrument))
     :announced(lab) => @announcement = (now, lab)
@@ -73,31 +38,70 @@ pub fn Summary.add(edit self, now: Duration, event: Event) {
   }
 }
 
+pub fn Report.trace_line(self, now: Duration, event: Event) -> Text {
+  "{seconds(now).pad_start(9)}  {@describe(event)}\n"
+}
+
 // For a run that has ended.
-pub fn Summary.text(self, register: Register, cluster: Cluster) -> Text {
+pub fn Report.summary(self, cluster: Cluster) -> Text {
   (announced_at, origin) = @announcement else panic("a run ends only after completion")
-  var text = "Rechecked {@rechecks.size} of {register.instrument_count()} on record:\n"
+  var text = "Rechecked {@rechecks.size} of {@register.instrument_count()} on record:\n"
   for (time, instrument) in @rechecks {
-    text.add("{seconds(time).pad_start(9)}  {@row(register, cluster, instrument)}\n")
+    text.add("{seconds(time).pad_start(9)}  {@row(cluster, instrument)}\n")
   }
 
   text.add("Messages: {@sent} sent, {@retried} retried, {@lost} lost, {@repeated} repeated\n")
   text.add("Crashes: {@crashes}, of which {@interrupted} interrupted a recheck\n")
-  text.add("{register.lab_name(origin)} announced completion at {seconds(announced_at)}\n")
+  text.add("{@register.lab_name(origin)} announced completion at {seconds(announced_at)}\n")
   text
 }
 
 // The rechecked instruments, by lab and then by name. Sorting whole names would put "north-east/w"
 // before "north/w".
-pub fn Summary.list(self, register: Register, cluster: Cluster) -> Text {
+pub fn Report.list(self, cluster: Cluster) -> Text {
   if @announcement is none { panic("a run ends only after completion") }
   var instruments = @rechecks.map(((_, instrument)) => instrument), text = ""
-  instruments.sort_by(instrument => (register.lab_name(instrument.lab), register.name(instrument)))
-  for instrument in instruments { text.add("{@row(register, cluster, instrument)}\n") }
+  instruments.sort_by(each => (@register.lab_name(each.lab), @register.name(each)))
+  for instrument in instruments { text.add("{@row(cluster, instrument)}\n") }
   text
 }
 
 // The day is the one that the lab ends with, since an earlier one may come after the recheck.
-fn Summary.row(self, register: Register, cluster: Cluster, instrument: Instrument) -> Text {
-  describe_suspect(register, instrument, cluster.day_of(instrument), @shows_days)
+fn Report.row(self, cluster: Cluster, instrument: Instrument) -> Text {
+  @describe_suspect(instrument, cluster.day_of(instrument))
 }
+
+fn Report.describe(self, event: Event) -> Text {
+  match event {
+    :sent(message) => "sent {@describe_message(message)}"
+    :retried(notice) => "retried {@describe_message(:notice(notice))}"
+    :lost(message) => "lost {@describe_message(message)}"
+    :repeated(message) => "repeated {@describe_message(message)}"
+    :received(message) => "received {@describe_message(message)}"
+    :took_parent(notice) =>
+      "{@register.lab_name(notice.to)} took {@register.lab_name(notice.suspect.lab)} as its parent"
+    :rechecked(instrument) => "rechecked {@register.full_name(instrument)}"
+    :announced(lab) => "{@register.lab_name(lab)} announced completion"
+    :crashed(lab, :before_saving) => "{@register.lab_name(lab)} crashed before saving"
+    :crashed(lab, :after_saving) => "{@register.lab_name(lab)} crashed after saving"
+    :interrupted(instrument) => "interrupted the recheck of {@register.full_name(instrument)}"
+    :restarted(lab) => "{@register.lab_name(lab)} restarted"
+  }
+}
+
+fn Report.describe_message(self, message: Message) -> Text {
+  (kind, notice) = match message {
+    :notice(sent) => ("notice to", sent)
+    :ack(answered) => ("ack from", answered)
+  }
+
+  suspect = @describe_suspect(notice.suspect, notice.since)
+  "{kind} {@register.lab_name(notice.to)} about {suspect}"
+}
+
+fn Report.describe_suspect(self, suspect: Instrument, since: Day) -> Text {
+  name = @register.full_name(suspect)
+  if @shows_days { "{name} since {days.format(since)}" } else { name }
+}
+
+fn seconds(time: Duration) -> Text { "{time.ms() / 1000}.{(time.ms() % 1000).zero_pad(3)}s" }
