@@ -6,6 +6,7 @@
 import ./days { Day }
 import ./leaders { leads_to }
 import ./node { Message, Node, Notice, Suspects, covers, is_passing_step, is_receive_step, lists }
+import ./queue { Order }
 import ./records { Calibration, ChainLength, Instrument, Lab, Records, Suspicion }
 
 part guarantees, invariants, progress, reach
@@ -49,6 +50,7 @@ pub fn Cluster.new(
   calibrations: [Calibration],
   standard: Suspicion,
   urgent: Instrument? = none,
+  order: Order = :by_day,
 ) -> Cluster {
   require standard.instrument.lab < lab_count
 
@@ -61,9 +63,9 @@ pub fn Cluster.new(
   nodes = List.filled_by(lab_count, lab => {
     own_urgent = if urgent?.lab == lab { urgent } else { none }
     if lab == standard.instrument.lab {
-      Node.originate(standard, shares[lab], own_urgent)
+      Node.originate(standard, shares[lab], own_urgent, order)
     } else {
-      Node(lab, shares[lab], own_urgent)
+      Node(lab, shares[lab], own_urgent, order)
     }
   })
 

@@ -7,9 +7,6 @@ pub type Day = time.DayNumber
 // 0001-01-01.
 pub const first_day: Day = -719_162
 
-// In a recall that days don't limit, every instrument is suspect since this, which no one can give.
-pub const always: Day = first_day - 1
-
 // A day that's given as an option.
 pub type GivenDay = Date where it.day_number() >= first_day, "must be in the years 0001 to 9999"
 

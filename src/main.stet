@@ -1,12 +1,12 @@
 import cli
 import io
-import ./cluster { Cluster }
-import ./days { GivenDay, always }
+import ./days { GivenDay }
 import ./faults { Faults }
 import ./invent { Plan }
-import ./records { Instrument, Suspicion, without_days }
-import ./register { Register }
+import ./records { Instrument }
+import ./register
 import ./report { Report }
+import ./scope { Scope }
 import ./simulation { Simulation }
 
 // Spreads a calibration recall between labs, over an unreliable simulated network.
@@ -52,31 +52,13 @@ fn run(file: cli.FileOrDash, standard_name: Str, options: Run, faults: Faults) -
     if urgent is none { return refuse_unknown(name) }
   }
 
-  cluster = start_recall(everyone, standard, options.since, urgent)
-  print_run(
-    Simulation(cluster, faults, options.seed),
-    Report(everyone, options.since is not none),
-    options,
-  )
+  scope: Scope = if options.since is some(day) { :since(day.day_number()) } else { :without_days }
+  cluster = scope.start_recall(everyone, standard, urgent)
+  print_run(Simulation(cluster, faults, options.seed), Report(everyone, scope), options)
   0
 }
 
 fn refuse_unknown(name: Str) -> u8 { io.report(2, "recall: the records don't mention {name}") }
-
-fn start_recall(
-  everyone: Register,
-  standard: Instrument,
-  since: GivenDay?,
-  urgent: Instrument?,
-) -> Cluster {
-  suspicion = Suspicion { since: since?.day_number() else always, instrument: standard }
-  if since is not none {
-    return Cluster(everyone.lab_count(), everyone.calibrations, suspicion, urgent)
-  }
-
-  // An early day alone wouldn't lift the limits, since a dated calibration passes on its own day.
-  Cluster(everyone.lab_count(), without_days(everyone.calibrations), suspicion, urgent)
-}
 
 fn print_run(take simulation: Simulation, take report: Report, options: Run) {
   io.with_stdout(print => {

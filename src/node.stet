@@ -10,7 +10,7 @@
 import ./days { Day }
 import ./leaders { are_leaders_of, leaders_of, reference_leads_too }
 import ./pending_dates { PendingDate, PendingDates, is_between }
-import ./queue { Queue }
+import ./queue { Order, Queue }
 import ./records { Calibration, ChainLength, Instrument, Lab, Records, Suspicion }
 
 part steps, urgency
@@ -50,10 +50,10 @@ pub type Node {
   pub readonly leaders: Set<Instrument>,     // that one, and those that lead to it
   pub readonly pending_dates: PendingDates,  // between leaders, and yet to pass the recall on
   pub readonly role: Role = :idle,
-  pub readonly heard: Suspects = Map(),      // named in notices, and looked up in the records
-  pub readonly waiting: Queue = Queue(),     // recalled, and not yet rechecked
-  pub readonly rechecked: Suspects = Map(),  // with the earliest day that has been passed on
-  pub readonly backlog: Queue = Queue(),     // earlier days that came after the recheck
+  pub readonly heard: Suspects = Map(),          // named in notices, and looked up in the records
+  pub readonly waiting: Queue,                   // recalled, and not yet rechecked
+  pub readonly rechecked: Suspects = Map(),      // with the earliest day that has been passed on
+  pub readonly backlog: Queue = Queue(:by_day),  // earlier days that came after the recheck
   pub readonly unanswered: Set<Notice> = Set(),
   pub readonly has_announced: Bool = false,
 }
@@ -62,10 +62,22 @@ pub type Node {
   claim @hurries_just_the_waiting_leaders()
   claim @hurries_days_that_cannot_wait()
 
-// A lab that hasn't heard of the recall.
-pub fn Node.new(lab: Lab, take records: Records, urgent: Instrument? = none) -> Node {
+// A lab that hasn't heard of the recall. `order` is that of the rechecks that aren't hurried.
+pub fn Node.new(
+  lab: Lab,
+  take records: Records,
+  urgent: Instrument? = none,
+  order: Order = :by_day,
+) -> Node {
   leaders: Set<Instrument> = if urgent is some(own) { leaders_of(own, records) } else { Set() }
-  Node { lab, pending_dates: PendingDates(leaders, records), leaders, records, urgent }
+  Node {
+    lab,
+    pending_dates: PendingDates(leaders, records),
+    leaders,
+    records,
+    urgent,
+    waiting: Queue(order),
+  }
 }
 
 // The lab that has found its standard to be wrong.
@@ -73,8 +85,9 @@ pub fn Node.originate(
   standard: Suspicion,
   take records: Records,
   urgent: Instrument? = none,
+  order: Order = :by_day,
 ) -> Node {
-  var node = Node(standard.instrument.lab, records, urgent)
+  var node = Node(standard.instrument.lab, records, urgent, order)
   node.role = :origin
   node.waiting.add(standard, node.hurries(standard.instrument))
   node
@@ -84,8 +97,8 @@ pub fn Node.has_work(self) -> Bool {
   not @waiting.is_empty() or not @backlog.is_empty() or not @unanswered.is_empty()
 }
 
-// The urgent instrument goes first, and then those that lead to it. Apart from that, early days go
-// first, or each day in turn could run through all the labs downstream.
+// The urgent instrument goes first, and then those that lead to it. Apart from that, any early days
+// go first, or each day in turn could run through all the labs downstream.
 pub fn Node.next_recheck(self) -> Instrument? {
   claim if result is some(instrument) { @waiting.days.has(instrument) } else { @waiting.is_empty() }
   claim if @urgent is some(urgent) and @waiting.days.has(urgent) { result == urgent }

@@ -1,9 +1,13 @@
-// Suspicions that come out in order of their days, with any that are hurried ahead of the rest.
-// Each instrument keeps only its earliest.
+// Suspicions that wait their turn. Each instrument keeps only its earliest. Those that are hurried
+// come out first, by day, and then the rest in the queue's own order.
 import random
 import sorted { SortedMap }
-import ./days { Day, always }
+import ./days { Day }
 import ./records { Instrument, Suspicion }
+
+pub type Order =
+  | by_day          // the earliest day goes next
+  | last_fills_gap  // the first in line goes next, and the last takes the place of any that leaves
 
 // Turns are taken in the order of these fields, so the hurried lane, which is 0, comes first.
 data Turn { lane: u8, since: Day, lot: u64, instrument: Instrument }
@@ -18,9 +22,8 @@ fn turn_of(suspicion: Suspicion, is_hurried: Bool) -> Turn {
   Turn { lane: if is_hurried { 0 } else { 1 }, since, lot: rng.next(), instrument }
 }
 
-// Without days there's nothing to sort, so only hurried instruments have turns. The others come out
-// in the order of `days`.
-pub type Queue { pub readonly days: Map<Instrument, Day>, turns: SortedMap<Turn, ()> }
+// The entries of `days` are the line. Just those that go by day also have a turn.
+pub type Queue { pub readonly days: Map<Instrument, Day>, order: Order, turns: SortedMap<Turn, ()> }
   claim @turns.is_valid()
   claim every turn: Turn {
     suspicion = Suspicion { since: turn.since, instrument: turn.instrument }
@@ -31,14 +34,14 @@ pub type Queue { pub readonly days: Map<Instrument, Day>, turns: SortedMap<Turn,
 
 Queue is Equal {
   fn equals(self, other: Queue) -> Bool {
-    @days == other.days and @turns.keys() == other.turns.keys()
+    @days == other.days and @order == other.order and @turns.keys() == other.turns.keys()
   }
 }
 
-pub fn Queue.new() -> Queue {
+pub fn Queue.new(order: Order) -> Queue {
   claim result.is_empty()
 
-  Queue { days: Map(), turns: SortedMap.new() }
+  Queue { days: Map(), order, turns: SortedMap.new() }
 }
 
 pub fn Queue.has(self, suspicion: Suspicion) -> Bool {
@@ -63,6 +66,7 @@ pub fn Queue.first(self) -> Suspicion? {
     return Suspicion { since: turn.since, instrument: turn.instrument }
   }
 
+  // Nothing has a turn, so the first in line is next.
   if @is_empty() {
     none
   } else {
@@ -96,7 +100,7 @@ pub fn Queue.add(edit self, suspicion: Suspicion, is_hurried: Bool) {
   }
 
   @days[instrument] = since
-  if is_hurried or since != always { _ = @turns.put(turn_of(suspicion, is_hurried), ()) }
+  if is_hurried or @order is :by_day { _ = @turns.put(turn_of(suspicion, is_hurried), ()) }
 }
 
 pub fn Queue.remove(edit self, suspicion: Suspicion) {
@@ -110,7 +114,7 @@ pub fn Queue.remove(edit self, suspicion: Suspicion) {
     @is_hurried(each) == ((old self).is_hurried(each) and each != suspicion)
   }
 
-  @days.swap_remove(suspicion.instrument)
+  @days.swap_remove(suspicion.instrument)  // The last in line fills the gap.
   remove_turn(edit @turns, suspicion)
 }
 

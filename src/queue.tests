@@ -1,14 +1,15 @@
 import ./days { first_day }
-import ./samples { Sample, from }
+import ./samples { Sample, a0, a1, b0, b1, c0, from }
 
 type RealDay = Day where it >= first_day
 
 test "each instrument comes out once with its earliest day, by day and hurried ones first" (
   rows: List<(Sample, RealDay, Bool)>,
-  has_days: Bool,
+  order: Order,
 ) {
-  added = rows.map(row => (row.0, if has_days { row.1 } else { always }, row.2))
-  var queue = Queue(), earliest = Map<Instrument, (Day, Bool)>(), taken = List<Suspicion>()
+  // The other order is for a recall without days, in which every instrument has the same one.
+  added = rows.map(row => (row.0, if order is :by_day { row.1 } else { first_day }, row.2))
+  var queue = Queue(order), earliest = Map<Instrument, (Day, Bool)>(), taken = List<Suspicion>()
   for (sample, day, is_hurried) in added + added {
     queue.add(from(day, sample.instrument), is_hurried)
     if earliest.get(sample.instrument) is not some((known, _)) or day < known {
@@ -16,7 +17,7 @@ test "each instrument comes out once with its earliest day, by day and hurried o
     }
   }
 
-  expect (queue == Queue()) == added.is_empty()
+  expect (queue == Queue(order)) == added.is_empty()
   while queue.first() is some(suspicion) {
     expect queue.is_hurried(suspicion) == earliest[suspicion.instrument].1
     queue.remove(suspicion)
@@ -25,4 +26,15 @@ test "each instrument comes out once with its earliest day, by day and hurried o
 
   expect taken.sorted() == earliest.map((instrument, kept) => from(kept.0, instrument)).sorted()
   expect taken.map(each => (not earliest[each.instrument].1, each.since)).is_sorted()
+}
+
+test "the last in line fills the gap that any other leaves, even a hurried one" {
+  var queue = Queue(:last_fills_gap), taken = List<Instrument>()
+  for instrument in [a0, a1, b0, b1, c0] { queue.add(from(0, instrument), instrument == a1) }
+  while queue.first() is some(suspicion) {
+    queue.remove(suspicion)
+    taken.push(suspicion.instrument)
+  }
+
+  expect taken == [a1, a0, b1, b0, c0]
 }

@@ -179,8 +179,3 @@ pub fn share_out(calibrations: [Calibration], lab_count: Size) -> List<Records> 
 
   shares
 }
-
-// For a recall that days don't limit.
-pub fn without_days(calibrations: [Calibration]) -> List<Calibration> {
-  calibrations.map(each => Calibration { ..each, day: none })
-}

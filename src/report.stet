@@ -4,12 +4,13 @@ import ./days { Day }
 import ./node { Message }
 import ./records { Instrument, Lab }
 import ./register { Register }
+import ./scope { Scope }
 import ./simulation { Event }
 
 // The first two fields say how to word things, and the rest are what has been seen of the run.
 pub type Report {
   register: read Register,
-  shows_days: Bool,
+  scope: Scope,
   rechecks: List<(Duration, Instrument)> = [],
   announcement: (Duration, Lab)? = none,
   sent: Int = 0,
@@ -20,9 +21,7 @@ pub type Report {
   interrupted: Int = 0,
 }
 
-pub fn Report.new(register: Register, shows_days: Bool) -> Report {
-  Report { register, shows_days }
-}
+pub fn Report.new(register: Register, scope: Scope) -> Report { Report { register, scope } }
 
 pub fn Report.add(edit self, now: Duration, event: Event) {
   match event {
@@ -100,8 +99,7 @@ fn Report.describe_message(self, message: Message) -> Text {
 }
 
 fn Report.describe_suspect(self, suspect: Instrument, since: Day) -> Text {
-  name = @register.full_name(suspect)
-  if @shows_days { "{name} since {days.format(since)}" } else { name }
+  @scope.describe_suspect(@register.full_name(suspect), since)
 }
 
 fn seconds(time: Duration) -> Text { "{time.ms() / 1000}.{(time.ms() % 1000).zero_pad(3)}s" }
