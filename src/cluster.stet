@@ -1,11 +1,14 @@
-// Every lab's node in one recall, with the three steps that can change them.
+// Every lab's node in one recall, with the two steps that can change them: delivering a
+// message, and finishing a job.
 //
 // The caller picks the steps, and may deliver any message that has ever been sent. That covers
 // every fault: a lost message is never delivered, a delayed one is delivered late, a repeated one
 // is delivered again, and a lab that has crashed takes no steps until it restarts.
 import ./days { Day }
 import ./leaders { leads_to }
-import ./node { Message, Node, Notice, Suspects, covers, is_passing_step, is_receive_step, lists }
+import ./node {
+  Job, Message, Node, Notice, Suspects, covers, is_passing_step, is_receive_step, lists,
+}
 import ./queue { Order }
 import ./records { Calibration, ChainLength, Instrument, Lab, Records, Suspicion }
 
@@ -124,38 +127,25 @@ pub fn Cluster.deliver(edit self, message: Message) -> List<Message> {
   messages
 }
 
-// Returns the messages that the instrument's lab sends in turn.
-pub fn Cluster.finish_recheck(edit self, instrument: Instrument) -> List<Message> {
-  claim @rechecks == old @rechecks + [instrument]
-  claim is_step_of(instrument.lab, old @nodes, @nodes, result)
+// Returns the messages that the job's lab sends in turn.
+pub fn Cluster.finish(edit self, job: Job) -> List<Message> {
+  claim match job {
+    :recheck(instrument) => @rechecks == old @rechecks + [instrument]
+    :earlier_day(_) => @rechecks == old @rechecks
+  }
+
+  claim is_step_of(job.lab(), old @nodes, @nodes, result)
   claim @work_left() < (old self).work_left()
 
-  lab = instrument.lab
-  messages = @nodes[lab].finish_recheck(instrument)
-  spec done = Suspicion { since: (old @nodes)[lab].waiting.days[instrument], instrument }
+  lab = job.lab()
+  messages = @nodes[lab].finish(job)
+  spec done = (old @nodes)[lab].suspicion_of(job)
   proof suspicion_spreads(@calibrations, @standard, done)
   proof passing_is_honest(old @nodes[lab], done, @nodes[lab], @sent, messages, @nodes.size)
   proof passing_does_work(@calibrations, @standard, old @nodes, done, @nodes[lab], messages)
-  @rechecks.push(instrument)
+  if job is :recheck(instrument) { @rechecks.push(instrument) }
   @sent.extend(messages)
   proof still_has_notified(old @nodes[lab], old @sent, done, @nodes[lab], messages, @sent)
-  proof messages_still_agree(old @nodes, old @sent, @nodes[lab], messages, @sent)
-  messages
-}
-
-// Returns the messages that the instrument's lab sends in turn.
-pub fn Cluster.pass_on_earlier_day(edit self, suspicion: Suspicion) -> List<Message> {
-  claim @rechecks == old @rechecks
-  claim is_step_of(suspicion.instrument.lab, old @nodes, @nodes, result)
-  claim @work_left() < (old self).work_left()
-
-  lab = suspicion.instrument.lab
-  messages = @nodes[lab].pass_on_earlier_day(suspicion)
-  proof suspicion_spreads(@calibrations, @standard, suspicion)
-  proof passing_is_honest(old @nodes[lab], suspicion, @nodes[lab], @sent, messages, @nodes.size)
-  proof passing_does_work(@calibrations, @standard, old @nodes, suspicion, @nodes[lab], messages)
-  @sent.extend(messages)
-  proof still_has_notified(old @nodes[lab], old @sent, suspicion, @nodes[lab], messages, @sent)
   proof messages_still_agree(old @nodes, old @sent, @nodes[lab], messages, @sent)
   messages
 }

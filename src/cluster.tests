@@ -17,7 +17,7 @@ fn Cluster.next_states(self) -> List<Cluster> {
 
   for instrument in @nodes.flat_map(node => node.waiting.days.keys()) {
     var next = self
-    _ = next.finish_recheck(instrument)
+    _ = next.finish(:recheck(instrument))
     states.push(next)
   }
 
@@ -25,7 +25,7 @@ fn Cluster.next_states(self) -> List<Cluster> {
     node => node.backlog.days.map((instrument, day) => from(day, instrument))
   ) {
     var next = self
-    _ = next.pass_on_earlier_day(suspicion)
+    _ = next.finish(:earlier_day(suspicion))
     states.push(next)
   }
 
@@ -51,8 +51,8 @@ fn Cluster.fingerprint(self) -> List<Text> {
 // that loses nothing.
 fn Cluster.run_calm_round(edit self) {
   for lab in 0..@nodes.size {
-    if @nodes[lab].next_recheck() is some(instrument) { _ = @finish_recheck(instrument) }
-    while @nodes[lab].next_earlier_day() is some(suspicion) { _ = @pass_on_earlier_day(suspicion) }
+    if @nodes[lab].next_recheck() is some(instrument) { _ = @finish(:recheck(instrument)) }
+    while @nodes[lab].next_earlier_day() is some(suspicion) { _ = @finish(:earlier_day(suspicion)) }
     var in_flight = @nodes[lab].unanswered.map(notice => Message.notice(notice))
     while in_flight.pop() is some(message) { in_flight += @deliver(message) }
   }

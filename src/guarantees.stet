@@ -153,8 +153,8 @@ pub proof fn is_never_stuck(cluster: Cluster) {
   if not cluster.is_announced() { progress_below(cluster, cluster.standard.instrument.lab) }
 }
 
-// No step raises this, and each of the steps that `can_progress_at` offers lowers it, as `deliver`,
-// `finish_recheck` and `pass_on_earlier_day` claim.
+// No step raises this, and each of the steps that `can_progress_at` offers lowers it, as `deliver`
+// and `finish` claim.
 pub spec fn Cluster.work_left(self) -> Int {
   Int(not @has_passed_on(@standard))
     + total_work_left(@calibrations, possible_days(@calibrations, @standard), @nodes)

@@ -37,6 +37,18 @@ pub fn Message.receiver(self) -> Lab {
   }
 }
 
+// A piece of a lab's own work. Either kind ends by passing the recall on from its instrument.
+pub type Job =
+  | recheck(Instrument)
+  | earlier_day(Suspicion)  // for an instrument that has already been rechecked
+
+pub fn Job.lab(self) -> Lab {
+  match self {
+    :recheck(instrument) => instrument.lab
+    :earlier_day(suspicion) => suspicion.instrument.lab
+  }
+}
+
 // Why a lab is working. Its parent is the sender of the notice that set it working.
 pub type Role = idle | origin | working_for(Notice)
 
@@ -167,36 +179,43 @@ pub fn Node.receive(edit self, message: Message) -> List<Message> {
   }
 }
 
-// Records a recheck, and passes the recall on from that instrument. Returns the messages to send.
-pub fn Node.finish_recheck(edit self, instrument: Instrument) -> List<Message> {
-  require @waiting.days.has(instrument)
+// Records a job as done, and passes the recall on from it. Returns the messages to send.
+pub fn Node.finish(edit self, job: Job) -> List<Message> {
+  require @has_job(job)
 
-  spec done = Suspicion { since: (old @waiting).days[instrument], instrument }
-  claim if (old self).is_consistent() { is_passing_step(old self, done, self, result) }
-
-  suspicion = Suspicion { since: @waiting.days[instrument], instrument }
-  @waiting.remove(suspicion)
-  notices = @pass_on(suspicion)
-  prove if (old self).is_consistent() { @has_followed(@rechecked) } by {
-    news_is_enough(old self, old @rechecked, done, self, @rechecked)
+  claim if (old self).is_consistent() {
+    is_passing_step(old self, (old self).suspicion_of(job), self, result)
   }
 
-  notices + @report_if_finished()
-}
-
-// Passes the recall on again from a rechecked instrument. Returns the messages to send.
-pub fn Node.pass_on_earlier_day(edit self, suspicion: Suspicion) -> List<Message> {
-  require @backlog.has(suspicion)
-
-  claim if (old self).is_consistent() { is_passing_step(old self, suspicion, self, result) }
-
-  @backlog.remove(suspicion)
+  suspicion = @dequeue(job)
   notices = @pass_on(suspicion)
   prove if (old self).is_consistent() { @has_followed(@rechecked) } by {
     news_is_enough(old self, old @rechecked, suspicion, self, @rechecked)
   }
 
   notices + @report_if_finished()
+}
+
+fn Node.has_job(self, job: Job) -> Bool {
+  match job {
+    :recheck(instrument) => @waiting.days.has(instrument)
+    :earlier_day(suspicion) => @backlog.has(suspicion)
+  }
+}
+
+// Returns what's to be passed on. A recheck's day may have moved back while it was under way.
+fn Node.dequeue(edit self, job: Job) -> Suspicion {
+  match job {
+    :recheck(instrument) => {
+      suspicion = Suspicion { since: @waiting.days[instrument], instrument }
+      @waiting.remove(suspicion)
+      suspicion
+    }
+    :earlier_day(suspicion) => {
+      @backlog.remove(suspicion)
+      suspicion
+    }
+  }
 }
 
 fn is_news(day: Day, known: Day?) -> Bool { known is not some(since) or day < since }

@@ -17,7 +17,7 @@ test "the parent is acknowledged only after the rechecks and all that was passed
   var node = lab_b([(a0, b0), (b0, c0), (b0, c1)])
   expect node.receive(:notice(a0_to_b)) == []
   expect node.next_recheck() == b0
-  expect node.finish_recheck(b0) == [:notice(b0_to_c)]
+  expect node.finish(:recheck(b0)) == [:notice(b0_to_c)]
   expect node.receive(:notice(a0_to_b)) == []
   expect node.receive(:ack(b0_to_c)) == [:ack(a0_to_b)]
   expect node.role is :idle and not node.has_announced
@@ -26,7 +26,7 @@ test "the parent is acknowledged only after the rechecks and all that was passed
 test "a repeated notice is acknowledged again, and starts no work" {
   var node = lab_b([(a0, b0)])
   _ = node.receive(:notice(a0_to_b))
-  expect node.finish_recheck(b0) == [:ack(a0_to_b)]
+  expect node.finish(:recheck(b0)) == [:ack(a0_to_b)]
   expect node.receive(:notice(a0_to_b)) == [:ack(a0_to_b)]
   expect node.role is :idle and node.next_recheck() is none
 }
@@ -35,22 +35,22 @@ test "a working lab acknowledges a second notice at once, and its parent waits f
   var node = lab_b([(a0, b0), (c0, b1)])
   _ = node.receive(:notice(a0_to_b))
   expect node.receive(:notice(c0_to_b)) == [:ack(c0_to_b)]
-  expect node.finish_recheck(b0) == []
-  expect node.finish_recheck(b1) == [:ack(a0_to_b)]
+  expect node.finish(:recheck(b0)) == []
+  expect node.finish(:recheck(b1)) == [:ack(a0_to_b)]
 }
 
 test "a lab that has finished takes a new parent when more work comes" {
   var node = lab_b([(a0, b0), (c0, b1)])
   _ = node.receive(:notice(a0_to_b))
-  _ = node.finish_recheck(b0)
+  _ = node.finish(:recheck(b0))
   expect node.receive(:notice(c0_to_b)) == []
   expect node.receive(:notice(a0_to_b)) == [:ack(a0_to_b)]
-  expect node.finish_recheck(b1) == [:ack(c0_to_b)]
+  expect node.finish(:recheck(b1)) == [:ack(c0_to_b)]
 }
 
 test "a repeated acknowledgement doesn't stand in for another lab's" {
   var node = origin([(a0, b0), (a0, c0)])
-  _ = node.finish_recheck(a0)
+  _ = node.finish(:recheck(a0))
   _ = node.receive(:ack(a0_to_b))
   _ = node.receive(:ack(a0_to_b))
   expect not node.has_announced
@@ -60,9 +60,9 @@ test "a repeated acknowledgement doesn't stand in for another lab's" {
 
 test "a loop inside one lab ends, and needs no messages" {
   var node = origin([(a0, a0), (a0, a1), (a1, a0)])
-  expect node.finish_recheck(a0) == []
+  expect node.finish(:recheck(a0)) == []
   expect not node.has_announced
-  expect node.finish_recheck(a1) == []
+  expect node.finish(:recheck(a1)) == []
   expect node.has_announced
 }
 
@@ -73,18 +73,18 @@ fn dated_lab_b(calibrations: [Calibration]) -> Node { Node(1, share_out(calibrat
 test "an earlier day after the recheck is passed on, and the new parent waits for that" {
   var node = dated_lab_b(dated([(a0, b0, 9), (a1, b0, 3), (b0, c0, 8)]))
   _ = node.receive(:notice(about(a0, 0, 1)))
-  expect node.finish_recheck(b0) == [:ack(about(a0, 0, 1))]
+  expect node.finish(:recheck(b0)) == [:ack(about(a0, 0, 1))]
 
   expect node.receive(:notice(about(a1, 2, 1))) == []
   expect node.next_recheck() is none and node.next_earlier_day() == from(3, b0)
-  expect node.pass_on_earlier_day(from(3, b0)) == [:notice(about(b0, 3, 2))]
+  expect node.finish(:earlier_day(from(3, b0))) == [:notice(about(b0, 3, 2))]
   expect node.receive(:ack(about(b0, 3, 2))) == [:ack(about(a1, 2, 1))]
 }
 
 test "an earlier day before the recheck just takes the later one's place" {
   var node = dated_lab_b(calibrations_of([(a0, b0), (b0, c0)]))
   for day in [5, 3, 4] { _ = node.receive(:notice(about(a0, day, 1))) }
-  expect node.finish_recheck(b0) == [:notice(about(b0, 3, 2))]
+  expect node.finish(:recheck(b0)) == [:notice(about(b0, 3, 2))]
   expect node.next_earlier_day() is none
 }
 
@@ -92,9 +92,9 @@ test "notices for two days each need their own acknowledgement" {
   (first, last) = each((5, 3), (3, 5))
   var node = dated_lab_b(calibrations_of([(a0, b0), (b0, c0)]))
   _ = node.receive(:notice(about(a0, 5, 1)))
-  _ = node.finish_recheck(b0)
+  _ = node.finish(:recheck(b0))
   expect node.receive(:notice(about(a0, 3, 1))) == [:ack(about(a0, 3, 1))]
-  _ = node.pass_on_earlier_day(from(3, b0))
+  _ = node.finish(:earlier_day(from(3, b0)))
   for _ in 0..2 { expect node.receive(:ack(about(b0, first, 2))) == [] }
   expect node.receive(:ack(about(b0, last, 2))) == [:ack(about(a0, 5, 1))]
 }
@@ -103,9 +103,9 @@ test "a customer is notified again only if the earlier day is news for it" {
   var node =
     dated_lab_b(calibrations_of([(a0, b0)]) + dated([(b0, c0, 7), (b0, a1, 4), (b0, c1, 2)]))
   _ = node.receive(:notice(about(a0, 5, 1)))
-  expect node.finish_recheck(b0) == [:notice(about(b0, 5, 2))]
+  expect node.finish(:recheck(b0)) == [:notice(about(b0, 5, 2))]
   _ = node.receive(:notice(about(a0, 3, 1)))
-  expect node.pass_on_earlier_day(from(3, b0)) == [:notice(about(b0, 3, 0))]
+  expect node.finish(:earlier_day(from(3, b0))) == [:notice(about(b0, 3, 0))]
 }
 
 test "the urgent instrument is next, wherever it is in the queue" {
@@ -114,7 +114,7 @@ test "the urgent instrument is next, wherever it is in the queue" {
   expect node.next_recheck() is none
   _ = node.receive(:notice(a0_to_b))
   expect node.next_recheck() == urgent
-  _ = node.finish_recheck(urgent)
+  _ = node.finish(:recheck(urgent))
   expect node.next_recheck() == other
 }
 
@@ -123,19 +123,19 @@ test "an earlier day goes ahead of the queue only if it may recall the urgent in
   calibrations = calibrations_of([(a0, b0), (a0, spare)]) + dated([(b0, b1, 5), (b0, b1, 2)])
   var node = Node(1, share_out(calibrations, 3)[1], urgent: b1)
   _ = node.receive(:notice(about(a0, 9, 1)))
-  _ = node.finish_recheck(b0)
+  _ = node.finish(:recheck(b0))
   _ = node.receive(:notice(about(a0, 6, 1)))
   expect node.next_earlier_day() is none
 
   _ = node.receive(:notice(about(a0, 5, 1)))
   expect node.next_earlier_day() == from(5, b0)
-  _ = node.pass_on_earlier_day(from(5, b0))
+  _ = node.finish(:earlier_day(from(5, b0)))
   expect node.next_recheck() == b1
 
   // Once it's recalled, there's no more hurry.
   _ = node.receive(:notice(about(a0, 1, 1)))
   expect node.next_earlier_day() is none
-  _ = node.finish_recheck(b1)
+  _ = node.finish(:recheck(b1))
   expect node.next_earlier_day() is none
 }
 

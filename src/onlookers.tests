@@ -108,7 +108,7 @@ fn leading_to(urgent: Instrument, calibrations: [Calibration]) -> Set<Instrument
 
 // What's in the queue, or would be if the lab passed on all of its earlier days.
 fn waiting_at(take node: Node) -> List<Instrument> {
-  while node.backlog.first() is some(suspicion) { _ = node.pass_on_earlier_day(suspicion) }
+  while node.backlog.first() is some(suspicion) { _ = node.finish(:earlier_day(suspicion)) }
   node.waiting.days.keys()
 }
 

@@ -141,7 +141,7 @@ fn Simulation.handle(edit self, lab: Lab, input: Input) -> List<Message> {
     :recheck_done(instrument) => {
       @machines[lab].on_bench = none
       @events.push(:rechecked(instrument))
-      @cluster.finish_recheck(instrument)
+      @cluster.finish(:recheck(instrument))
     }
     :retry_due(notice, waited) => {
       if @cluster.nodes[lab].unanswered.has(notice) { @retry(notice, next_retry_wait(waited)) }
@@ -154,7 +154,7 @@ fn Simulation.handle(edit self, lab: Lab, input: Input) -> List<Message> {
     invariant @has_run_only(lab, old self) and @is_up(lab)
     invariant every message in messages { message.sender() == lab }
 
-    messages += @cluster.pass_on_earlier_day(suspicion)
+    messages += @cluster.finish(:earlier_day(suspicion))
   }
 
   node = @cluster.nodes[lab]

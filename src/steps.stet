@@ -129,6 +129,16 @@ spec fn is_ack_step(before: Node, notice: Notice, after: Node, sends: [Message])
     and reports_if_finished(before, after, sends)
 }
 
+// What finishing the job would pass on.
+pub spec fn Node.suspicion_of(self, job: Job) -> Suspicion {
+  require job is not :recheck(instrument) or @waiting.days.has(instrument)
+
+  match job {
+    :recheck(instrument) => Suspicion { since: @waiting.days[instrument], instrument }
+    :earlier_day(suspicion) => suspicion
+  }
+}
+
 // A finished recheck, or an earlier day that's passed on.
 pub spec fn is_passing_step(before: Node, done: Suspicion, after: Node, sends: [Message]) -> Bool {
   after.lab == before.lab
