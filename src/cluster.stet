@@ -149,3 +149,18 @@ pub fn Cluster.finish(edit self, job: Job) -> List<Message> {
   proof messages_still_agree(old @nodes, old @sent, @nodes[lab], messages, @sent)
   messages
 }
+
+// Finishes each earlier day that the lab is ready to pass on. Returns the messages that it sends.
+pub fn Cluster.pass_on_earlier_days(edit self, lab: Lab) -> List<Message> {
+  claim is_step_of(lab, old @nodes, @nodes, result)
+  claim not @nodes[lab].holds_back_leader()
+
+  var messages = List<Message>()
+  while @nodes[lab].next_earlier_day() is some(suspicion) {
+    invariant is_step_of(lab, old @nodes, @nodes, messages)
+
+    messages += @finish(:earlier_day(suspicion))
+  }
+
+  messages
+}

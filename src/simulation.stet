@@ -2,7 +2,7 @@
 import random { Rng }
 import ./cluster { Cluster }
 import ./faults { CrashPoint, Faults, random_duration }
-import ./node { Message, Notice, first_retry_wait, next_retry_wait }
+import ./node { Message, Node, Notice, Role, first_retry_wait, next_retry_wait }
 import ./records { Instrument, Lab }
 
 part outages
@@ -41,6 +41,13 @@ fn is_sooner(a: Scheduled, b: Scheduled) -> Bool { (a.due, a.order) < (b.due, b.
 
 // What a lab has besides its saved state. A crash ends one boot, with its timers and its recheck.
 data Machine { boot: Int = 0, is_down: Bool = false, on_bench: Instrument? = none }
+
+// Where a lab stands in the recall.
+data Standing { role: Role, has_announced: Bool }
+
+fn standing_of(node: Node) -> Standing {
+  Standing { role: node.role, has_announced: node.has_announced }
+}
 
 pub type Simulation {
   pub readonly cluster: Cluster,
@@ -126,9 +133,22 @@ fn Simulation.handle(edit self, lab: Lab, input: Input) -> List<Message> {
   claim every message in result { message.sender() == lab }
   claim not @cluster.nodes[lab].holds_back_leader()
 
-  role_before = @cluster.nodes[lab].role
-  had_announced = @cluster.nodes[lab].has_announced
-  var messages: List<Message> = match input {
+  before = standing_of(@cluster.nodes[lab])
+  var messages = @apply(lab, input)
+
+  // This takes no time, so it's saved along with the rest of the step.
+  messages += @cluster.pass_on_earlier_days(lab)
+  @show_changes(lab, before)
+  messages
+}
+
+// Does what the input itself calls for, and returns the new messages that come of it.
+fn Simulation.apply(edit self, lab: Lab, input: Input) -> List<Message> {
+  proved require is_meant_for(input, lab), @is_up(lab)
+  claim @has_run_only(lab, old self) and @is_up(lab)
+  claim every message in result { message.sender() == lab }
+
+  match input {
     :start => {
       for notice in @cluster.nodes[lab].unanswered.keys() { @retry(notice, first_retry_wait) }
 
@@ -148,22 +168,20 @@ fn Simulation.handle(edit self, lab: Lab, input: Input) -> List<Message> {
       []
     }
   }
+}
 
-  // This takes no time, so it's saved along with the rest of the step.
-  while @cluster.nodes[lab].next_earlier_day() is some(suspicion) {
-    invariant @has_run_only(lab, old self) and @is_up(lab)
-    invariant every message in messages { message.sender() == lab }
+// Adds the events for a new parent and an announcement. It compares the two ends of a whole step,
+// so a parent that's taken and acknowledged within one step isn't shown.
+fn Simulation.show_changes(edit self, lab: Lab, before: Standing) {
+  proved require @is_up(lab)
+  claim @has_run_only(lab, old self) and @is_up(lab)
 
-    messages += @cluster.finish(:earlier_day(suspicion))
-  }
-
-  node = @cluster.nodes[lab]
-  if role_before is :idle and node.role is :working_for(notice) {
+  after = standing_of(@cluster.nodes[lab])
+  if before.role is :idle and after.role is :working_for(notice) {
     @events.push(:took_parent(notice))
   }
 
-  if node.has_announced and not had_announced { @events.push(:announced(lab)) }
-  messages
+  if after.has_announced and not before.has_announced { @events.push(:announced(lab)) }
 }
 
 fn Simulation.crash(edit self, lab: Lab, point: CrashPoint) {
