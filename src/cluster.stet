@@ -150,17 +150,16 @@ pub fn Cluster.finish(edit self, job: Job) -> List<Message> {
   messages
 }
 
-// Finishes each earlier day that the lab is ready to pass on. Returns the messages that it sends.
-pub fn Cluster.pass_on_earlier_days(edit self, lab: Lab) -> List<Message> {
-  claim is_step_of(lab, old @nodes, @nodes, result)
+// Finishes each earlier day that the lab is ready to pass on, and adds to the messages that it has
+// to send. Most steps have no such day, so this makes no list of its own.
+pub fn Cluster.pass_on_earlier_days(edit self, lab: Lab, edit messages: List<Message>) {
+  proved require every message in messages { message.sender() == lab }
+  claim is_step_of(lab, old @nodes, @nodes, messages)
   claim not @nodes[lab].holds_back_leader()
 
-  var messages = List<Message>()
   while @nodes[lab].next_earlier_day() is some(suspicion) {
     invariant is_step_of(lab, old @nodes, @nodes, messages)
 
     messages += @finish(:earlier_day(suspicion))
   }
-
-  messages
 }

@@ -52,7 +52,7 @@ fn Cluster.fingerprint(self) -> List<Text> {
 fn Cluster.run_calm_round(edit self) {
   for lab in 0..@nodes.size {
     if @nodes[lab].next_recheck() is some(instrument) { _ = @finish(:recheck(instrument)) }
-    _ = @pass_on_earlier_days(lab)
+    while @nodes[lab].next_earlier_day() is some(suspicion) { _ = @finish(:earlier_day(suspicion)) }
     var in_flight = @nodes[lab].unanswered.map(notice => Message.notice(notice))
     while in_flight.pop() is some(message) { in_flight += @deliver(message) }
   }

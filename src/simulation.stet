@@ -137,7 +137,7 @@ fn Simulation.handle(edit self, lab: Lab, input: Input) -> List<Message> {
   var messages = @apply(lab, input)
 
   // This takes no time, so it's saved along with the rest of the step.
-  messages += @cluster.pass_on_earlier_days(lab)
+  @cluster.pass_on_earlier_days(lab, edit messages)
   @show_changes(lab, before)
   messages
 }
