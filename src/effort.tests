@@ -4,8 +4,10 @@ import random
 import ./cluster { Cluster }
 import ./days { Day }
 import ./faults { Faults }
-import ./records { Calibration, Instrument, Lab }
-import ./samples { a0, a1, b0, b1, c0, calibrations_of, dated, standard }
+import ./records { Calibration, Instrument }
+import ./samples {
+  a0, a1, b0, b1, b2, b3, b4, c0, calibrations_of, dated, lab_a, lab_b, several, standard,
+}
 import ./simulation { Simulation }
 
 // How many days the labs pass on from `suspect`, which has to have one customer.
@@ -20,25 +22,17 @@ fn days_passed_on(suspect: Instrument, take cluster: Cluster, seed: u64) -> Int 
   count
 }
 
-fn several(count: Size, lab: Lab, first_serial: Size) -> List<Instrument> {
-  List.filled_by(count, n => Instrument { lab, serial: first_serial + n })
-}
-
 fn chain(instruments: [Instrument]) -> List<Calibration> {
   calibrations_of(List.filled_by(instruments.size - 1, n => (instruments[n], instruments[n + 1])))
 }
 
 test "a busy lab passes on few of many earlier days, wherever its urgent instrument is" {
   // Forty steps give b0 the days from 50 down to 11, while its lab has pipettes to recheck.
-  steps = several(40, lab: each(0, 1), first_serial: 100)
-  (middle, last, weights) = (
-    Instrument { lab: 1, serial: 2 },
-    Instrument { lab: 1, serial: 3 },
-    Instrument { lab: 1, serial: 4 },
-  )
+  steps = several(40, each(lab_a, lab_b), first_serial: 100)
+  (middle, last, weights) = (b2, b3, b4)
   var calibrations = chain([a0] + steps) + chain([b0, middle, last, c0])
   for n, step in steps { calibrations += dated([(step, b0, 50 - n)]) }
-  calibrations += dated(several(150, lab: 1, first_serial: 200).map(pipette => (a0, pipette, 99)))
+  calibrations += dated(several(150, lab_b, first_serial: 200).map(pipette => (a0, pipette, 99)))
 
   reference = each(a0, b0, middle, last)
   days: List<Day?> = [none, 5, 30, 60, 70]
@@ -66,10 +60,10 @@ test "few of a maker's 200 days are passed on, wherever they're written and in a
 
   // Each working standard reaches b0 through a dealer, and one of the three links has its day.
   dated_link = each(0..3)
+  (working, dealers) = (several(200, lab_a, first_serial: 2), several(200, lab: 3, first_serial: 0))
   var calibrations = calibrations_of([(b0, c0)])
   for n, day in days {
-    var links =
-      chain([a0, Instrument { lab: 0, serial: n + 2 }, Instrument { lab: 3, serial: n }, b0])
+    var links = chain([a0, working[n], dealers[n], b0])
     links[dated_link].day = day
     calibrations += links
   }

@@ -1,17 +1,31 @@
-// Instruments and records that several test files use.
+// Instruments, records and labs that several test files use.
 import ./days { Day }
-import ./node { Notice }
-import ./records { Calibration, Instrument, Suspicion }
+import ./node { Node, Notice }
+import ./records { Calibration, Instrument, Lab, Suspicion, share_out }
+
+pub const lab_a: Lab = 0
+pub const lab_b: Lab = 1
+pub const lab_c: Lab = 2
 
 // The letter is the lab.
-pub const a0 = Instrument { lab: 0, serial: 0 }
-pub const a1 = Instrument { lab: 0, serial: 1 }
-pub const b0 = Instrument { lab: 1, serial: 0 }
-pub const b1 = Instrument { lab: 1, serial: 1 }
-pub const c0 = Instrument { lab: 2, serial: 0 }
-pub const c1 = Instrument { lab: 2, serial: 1 }
+pub const a0 = Instrument { lab: lab_a, serial: 0 }
+pub const a1 = Instrument { lab: lab_a, serial: 1 }
+pub const b0 = Instrument { lab: lab_b, serial: 0 }
+pub const b1 = Instrument { lab: lab_b, serial: 1 }
+pub const b2 = Instrument { lab: lab_b, serial: 2 }
+pub const b3 = Instrument { lab: lab_b, serial: 3 }
+pub const b4 = Instrument { lab: lab_b, serial: 4 }
+pub const c0 = Instrument { lab: lab_c, serial: 0 }
+pub const c1 = Instrument { lab: lab_c, serial: 1 }
+
+// For a test that needs more than those.
+pub fn several(count: Size, lab: Lab, first_serial: Size) -> List<Instrument> {
+  List.filled_by(count, n => Instrument { lab, serial: first_serial + n })
+}
 
 pub fn from(since: Day, instrument: Instrument) -> Suspicion { Suspicion { since, instrument } }
+
+pub fn about(suspect: Instrument, since: Day, to: Lab) -> Notice { Notice { suspect, since, to } }
 
 // Recalls in the tests begin with this.
 pub const standard = from(0, a0)
@@ -24,6 +38,12 @@ pub fn calibrations_of(pairs: [(Instrument, Instrument)]) -> List<Calibration> {
 // The same, with the day of each calibration.
 pub fn dated(rows: [(Instrument, Instrument, Day)]) -> List<Calibration> {
   rows.map(((reference, instrument, day)) => Calibration { reference, instrument, day })
+}
+
+// One of the three labs, with its share of the calibrations, as a recall of the standard begins.
+pub fn node_at(lab: Lab, calibrations: [Calibration], urgent: Instrument? = none) -> Node {
+  share = share_out(calibrations, 3)[lab]
+  if lab == lab_a { Node.originate(standard, share, urgent) } else { Node(lab, share, urgent) }
 }
 
 // For generated records. There are few, so that paths often merge and loop.

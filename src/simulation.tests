@@ -5,8 +5,8 @@ import ./onlookers { Benches, Outages, Parents, Retries, Traffic }
 import ./records { Calibration }
 import ./register
 import ./samples {
-  DatedSample, Sample, a0, a1, b0, b1, c0, c1, calibrations_among, calibrations_of, dated,
-  dated_among, detour, is_warranted, standard, trace,
+  DatedSample, Sample, a0, a1, about, b0, b1, c0, c1, calibrations_among, calibrations_of, dated,
+  dated_among, detour, is_warranted, lab_b, lab_c, several, standard, trace,
 }
 
 const tangle =
@@ -67,7 +67,7 @@ fn watch(
 }
 
 test "with no faults, a notice and its acknowledgement are each sent once" (seed: u64) {
-  notice = Notice { suspect: a0, since: 0, to: 1 }
+  notice = about(a0, 0, lab_b)
   expect watch(2, calibrations_of([(a0, b0)]), Faults { calm_after: 0s }, seed) == [
     :rechecked(a0),
     :sent(:notice(notice)),
@@ -105,7 +105,7 @@ test "a recall survives labs that crash at every step" (seed: u64) {
 }
 
 test "a restart takes up whatever the crash cut short" {
-  notice = Notice { suspect: a0, since: 0, to: 1 }
+  notice = about(a0, 0, lab_b)
   var history = List<Event>()
   for seed in 0..200 {
     history += watch(2, calibrations_of([(a0, b0)]), Faults { crash: 30 }, u64(seed))
@@ -139,7 +139,7 @@ test "a crash may come after none, some or all of a step's messages" {
 }
 
 test "a message that reaches a crashed lab is lost, and changes nothing" {
-  notice = Notice { suspect: a0, since: 0, to: 1 }
+  notice = about(a0, 0, lab_b)
   message = each(Message.notice(notice), :ack(notice))
   cluster = Cluster(2, calibrations_of([(a0, b0)]), standard)
   var simulation = Simulation(cluster, Faults { calm_after: 0s }, 1)
@@ -198,8 +198,8 @@ test "the rules hold for any records with days and any faults" (
 }
 
 test "completion waits for an earlier day that comes after a lab has acknowledged its parent" {
-  finished = Event.sent(:ack(Notice { suspect: a0, since: 0, to: 1 }))
-  resumed = Event.took_parent(Notice { suspect: c0, since: 1, to: 1 })
+  finished = Event.sent(:ack(about(a0, 0, lab_b)))
+  resumed = Event.took_parent(about(c0, 1, lab_b))
   var late_count = 0
   for seed in 0..200 {
     history = watch(3, detour, Faults { loss: 50, repeat: 30, crash: 20 }, u64(seed))
@@ -235,7 +235,7 @@ test "an instrument is still urgent after its lab restarts" {
 }
 
 // Lab b has twenty more instruments, which a0 recalls.
-const spares = calibrations_of(List.filled_by(20, n => (a0, Instrument { lab: 1, serial: n + 2 })))
+const spares = calibrations_of(several(20, lab_b, first_serial: 2).map(spare => (a0, spare)))
 
 // What a lab rechecks after the notice has reached it.
 fn rechecks_after(history: [Event], notice: Notice) -> List<Event> {
@@ -246,7 +246,7 @@ fn rechecks_after(history: [Event], notice: Notice) -> List<Event> {
 test "an urgent instrument waits for the recheck that's under way, and no other" (seed: u64) {
   calibrations = spares + calibrations_of([(a0, c0), (c0, b1)])
   history = watch(3, calibrations, Faults { calm_after: 0s }, seed, urgent: b1)
-  expect rechecks_after(history, Notice { suspect: c0, since: 0, to: 1 }).find(:rechecked(b1)) == 1
+  expect rechecks_after(history, about(c0, 0, lab_b)).find(:rechecked(b1)) == 1
 }
 
 test "an earlier day that recalls the urgent instrument doesn't wait for the queue" (seed: u64) {
@@ -260,15 +260,15 @@ test "an earlier day that recalls the urgent instrument doesn't wait for the que
     (b0, b1, 2),
   ]) + spares.map(spare => Calibration { ..spare, day: 4 })
   history = watch(3, calibrations, Faults { calm_after: 0s }, seed, urgent: b1)
-  expect rechecks_after(history, Notice { suspect: a1, since: 1, to: 1 }).find(:rechecked(b1)) == 1
+  expect rechecks_after(history, about(a1, 1, lab_b)).find(:rechecked(b1)) == 1
 }
 
 // Most of these are at lab b, so that it has long chains of its own.
 fn any_instrument(edit rng: Rng) -> Instrument {
   if rng.below(4) == 0 {
-    Instrument { lab: 2, serial: rng.below(3) }
+    Instrument { lab: lab_c, serial: rng.below(3) }
   } else {
-    Instrument { lab: 1, serial: rng.below(10) }
+    Instrument { lab: lab_b, serial: rng.below(10) }
   }
 }
 
@@ -277,10 +277,7 @@ test "the rules hold at a busy lab, whatever leads to its urgent instrument" (se
   for _ in 0..10 {
     // Lab b first hears of late days, and earlier ones come by way of lab c.
     var calibrations = calibrations_of([(a0, c0)])
-    for serial in 10..16 {
-      calibrations += dated([(a0, Instrument { lab: 1, serial }, 9)])
-    }
-
+    calibrations += dated(several(6, lab_b, first_serial: 10).map(spare => (a0, spare, 9)))
     for _ in 0..3 {
       calibrations += dated([(a0, any_instrument(edit rng), rng.between(5, 9))])
     }
