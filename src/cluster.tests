@@ -1,7 +1,7 @@
 // These tests visit every state that a small recall can reach, whatever the network does.
 import ./samples {
   DatedSample, Sample, a0, a1, b0, b1, c0, c1, calibrations_among, calibrations_of, dated,
-  dated_among, detour, from, is_warranted, standard, trace,
+  dated_among, detour, from, is_warranted, standard, traced_back,
 }
 
 type FewPairs = List<(Sample, Sample)> where it.size <= 7
@@ -69,14 +69,15 @@ fn check_state(cluster: Cluster, traced: Map<Instrument, Day>) {
     )
   }
 
-  // Each round finishes a recheck or answers a notice, and an instrument causes two at most.
+  // Each instrument is allowed three rounds: one for its recheck, one for an earlier day, and one
+  // for its notices to be answered.
   var calm = copy cluster
   for _ in 0..3 * traced.size { calm.run_calm_round() }
   expect calm.nodes[0].has_announced
 }
 
 fn check_every_state(calibrations: [Calibration]) {
-  traced = trace(calibrations)
+  traced = traced_back(calibrations)
   var unvisited: List<Cluster> = [Cluster(3, calibrations, standard)], seen = Set<List<Text>>()
   while unvisited.pop() is some(cluster) {
     check_state(cluster, traced)

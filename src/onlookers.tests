@@ -91,6 +91,40 @@ fn Retries.begin_wait(edit self, notice: Notice, now: Duration, earlier_waits: S
   @by_notice[notice] = Retry { due: now + wait, wait_count: earlier_waits + 1 }
 }
 
+data Recheck { instrument: Instrument, since: Duration }
+
+// A running lab rechecks its waiting instruments one at a time and without a pause, taking 50 to
+// 500 ms for each. A crash interrupts the one that's under way.
+pub data Benches {
+  by_lab: Map<Lab, Recheck> = Map(),
+  just_started: List<Instrument> = [],  // in the latest step
+}
+
+pub fn Benches.see(edit self, run: Simulation, outages: Outages) {
+  var cut_short = List<Event>()
+  for event in run.events {
+    match event {
+      :rechecked(instrument) => {
+        recheck = @by_lab.swap_remove(instrument.lab) else panic("no recheck was under way")
+        expect recheck.instrument == instrument and 50ms <= run.now - recheck.since <= 500ms
+      }
+      :crashed(lab, _) => if @by_lab.swap_remove(lab) is some(recheck) {
+        cut_short.push(:interrupted(recheck.instrument))
+      }
+      else => {}
+    }
+  }
+
+  expect run.events.filter(event => event is :interrupted(_)) == cut_short
+  @just_started.clear()
+  for node in run.cluster.nodes {
+    if outages.by_lab.has(node.lab) or @by_lab.has(node.lab) { continue }
+    instrument = node.next_recheck() else continue
+    @by_lab[node.lab] = Recheck { instrument, since: run.now }
+    @just_started.push(instrument)
+  }
+}
+
 // A plain model of the urgent instrument, and those from which a chain in its lab runs to it.
 fn leading_to(urgent: Instrument, calibrations: [Calibration]) -> Set<Instrument> {
   var found = Set.of([urgent])
@@ -112,44 +146,19 @@ fn waiting_at(take node: Node) -> List<Instrument> {
   node.waiting.days.keys()
 }
 
-data Recheck { instrument: Instrument, since: Duration }
+// Until its urgent instrument is rechecked, a lab takes that first, then those that lead to it, and
+// only then the rest.
+pub data UrgentOrder { urgent: Instrument?, calibrations: List<Calibration> }
 
-// A running lab rechecks its waiting instruments one at a time and without a pause, taking 50 to
-// 500 ms for each. A crash interrupts the one that's under way. Until its urgent instrument is
-// rechecked, a lab takes that first, then those that lead to it, and only then the rest.
-pub data Benches {
-  urgent: Instrument?,
-  calibrations: List<Calibration>,
-  by_lab: Map<Lab, Recheck> = Map(),
-}
+pub fn UrgentOrder.see(self, run: Simulation, benches: Benches) {
+  urgent = @urgent else return
+  started = benches.just_started.first_where(each => each.lab == urgent.lab) else return
+  node = run.cluster.nodes[urgent.lab]
+  if node.rechecked.has(urgent) { return }
 
-pub fn Benches.see(edit self, run: Simulation, outages: Outages) {
-  var cut_short = List<Event>()
-  for event in run.events {
-    match event {
-      :rechecked(instrument) => {
-        recheck = @by_lab.swap_remove(instrument.lab) else panic("no recheck was under way")
-        expect recheck.instrument == instrument and 50ms <= run.now - recheck.since <= 500ms
-      }
-      :crashed(lab, _) => if @by_lab.swap_remove(lab) is some(recheck) {
-        cut_short.push(:interrupted(recheck.instrument))
-      }
-      else => {}
-    }
-  }
-
-  expect run.events.filter(event => event is :interrupted(_)) == cut_short
-  for node in run.cluster.nodes {
-    if outages.by_lab.has(node.lab) or @by_lab.has(node.lab) { continue }
-    instrument = node.next_recheck() else continue
-    if @urgent is some(urgent) and urgent.lab == node.lab and not node.rechecked.has(urgent) {
-      (waiting, leaders) = (waiting_at(node), leading_to(urgent, @calibrations))
-      if waiting.has(urgent) { expect instrument == urgent }
-      if leaders.has_any(Set.of(waiting)) { expect leaders.has(instrument) }
-    }
-
-    @by_lab[node.lab] = Recheck { instrument, since: run.now }
-  }
+  (waiting, leaders) = (waiting_at(node), leading_to(urgent, @calibrations))
+  if waiting.has(urgent) { expect started == urgent }
+  if leaders.has_any(Set.of(waiting)) { expect leaders.has(started) }
 }
 
 // A lab's parent is the one that it was seen to take, until it has no work left.

@@ -89,7 +89,7 @@ pub fn is_warranted(
 }
 
 // A plain model of what a recall has to reach and since when, from everyone's records at once.
-pub fn trace(calibrations: [Calibration]) -> Map<Instrument, Day> {
+pub fn traced_back(calibrations: [Calibration]) -> Map<Instrument, Day> {
   var traced = Map.of_pairs([(standard.instrument, standard.since)])
   loop {
     before = copy traced

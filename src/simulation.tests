@@ -1,12 +1,12 @@
 import random
 import ./faults { Percent }
-import ./invent
-import ./onlookers { Benches, Outages, Parents, Retries, Traffic }
+import ./invent { Plan, records_from }
+import ./onlookers { Benches, Outages, Parents, Retries, Traffic, UrgentOrder }
 import ./records { Calibration }
 import ./register
 import ./samples {
   DatedSample, Sample, a0, a1, about, b0, b1, c0, c1, calibrations_among, calibrations_of, dated,
-  dated_among, detour, is_warranted, lab_b, lab_c, several, standard, trace,
+  dated_among, detour, is_warranted, lab_b, lab_c, several, standard, traced_back,
 }
 
 const tangle =
@@ -20,7 +20,7 @@ fn watch(
   seed: u64,
   urgent: Instrument? = none,
 ) -> List<Event> {
-  traced = trace(calibrations)
+  traced = traced_back(calibrations)
 
   // Once it's calm, every lab is up and every notice is retried within 3s + 16s. After that, an
   // instrument takes at most one recheck, one notice and one acknowledgement.
@@ -30,12 +30,14 @@ fn watch(
   var history = List<Event>(), rechecked = Set<Instrument>(), unanswered = Set<Notice>()
   var is_announced = false
   var outages = Outages {}, traffic = Traffic {}, retries = Retries {}
-  var benches = Benches { urgent, calibrations }, parents = Parents {}
+  var benches = Benches {}, parents = Parents {}
+  urgent_order = UrgentOrder { urgent, calibrations }
   while simulation.step() {
     outages.see(simulation)
     traffic.see(simulation, outages)
     retries.see(simulation)
     benches.see(simulation, outages)
+    urgent_order.see(simulation, benches)
     parents.see(simulation)
     expect is_announced or simulation.now <= deadline
     history.extend(simulation.events)
@@ -178,10 +180,8 @@ test "the rules hold for merging, looping paths under many seeds" {
 }
 
 test "the rules hold for made-up records of many labs" (seed: u64) {
-  var text = ""
-  plan = invent.Plan { labs: 20, instruments: 4, calibrations: 160, seed }
-  invent.write_records(plan, line => text.add(line))
-  everyone = register.parse(text)
+  plan = Plan { labs: 20, instruments: 4, calibrations: 160, seed }
+  everyone = register.parse(records_from(plan))
   _ = watch(everyone.lab_count(), everyone.calibrations, Faults { delay: 3s }, seed)
 }
 
