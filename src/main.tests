@@ -6,12 +6,18 @@ import server/scenarios { CommandResult, run_command }
 with scenarios
 
 const mass: Str = embed "../examples/mass.txt"
+const dated: Str = embed "../examples/dated.txt"
 const readme: Str = embed "../README.md"
 
 // Runs one command on a new machine, with `input` on standard input and `file` in records.txt.
 fn result_of(command: Str, input: [u8] = [], file: [u8] = []) -> CommandResult {
   var result = CommandResult {}
-  scenarios.run(main, autostart: false, files: [("mass.txt", mass), ("records.txt", file)], () => {
+  files: [(Str, [u8])] = [
+    ("examples/mass.txt", mass),
+    ("examples/dated.txt", dated),
+    ("records.txt", file),
+  ]
+  scenarios.run(main, autostart: false, files: files, () => {
     result = run_command(command, input)
   })
 
@@ -39,14 +45,27 @@ pub fn rechecked_in_order(summary: Str) -> List<Str> {
   lines[1..lines.size - 3].filter_map(line => line.words().get(1))
 }
 
-// The summary
+// README.md
 
-test "README.md shows what the example prints" {
-  (_, some(rest)) = readme.cut_text("$ tmp/main run examples/mass.txt national/kilogram\n")
-    else panic("README.md has the example")
-  shown = rest.cut_text("\n\n").0.lines().map(line => "{line.trim_prefix("    ")}\n").join("")
-  expect output_of("run mass.txt national/kilogram") == shown
+// The lines that README.md shows below a command.
+fn shown_for(command: Str) -> Text {
+  (_, some(rest)) = readme.cut_text("$ {command}\n") else panic("README.md has the example")
+  rest.cut_text("\n\n").0.lines().map(line => "{line.trim_prefix("    ")}\n").join("")
 }
+
+test "README.md shows what its examples print" {
+  command = each(
+    "run examples/mass.txt national/kilogram",
+    "run examples/dated.txt national/kilogram --since 2026-03-01 --list",
+  )
+  expect output_of(command) == shown_for("tmp/main {command}")
+}
+
+test "README.md shows the dated records as they are" {
+  expect shown_for("cat examples/dated.txt") == dated
+}
+
+// The summary
 
 test "the example's recalls list just what traces back" (seed: u64) {
   (standard, others) = each(
@@ -57,7 +76,7 @@ test "the example's recalls list just what traces back" (seed: u64) {
     ("national/thermometer", "bakery/oven-probe pharmacy/pipette"),
     ("pharmacy/pipette", ""),
   )
-  summary = output_of("run mass.txt {standard} --seed {seed}")
+  summary = output_of("run examples/mass.txt {standard} --seed {seed}")
   listed = rechecked_in_order(summary)
   expect listed[0] == standard and listed[1..].sorted().join(" ") == others
   expect summary.lines().last() is some(line)
@@ -95,7 +114,7 @@ test "a trace shows each event, and the summary counts them" {
 }
 
 test "the summary agrees with the trace, and is the same without it" (seed: u64) {
-  command = "run mass.txt national/kilogram --loss 40 --repeat 30 --crash 20 --seed {seed}"
+  command = "run examples/mass.txt national/kilogram --loss 40 --repeat 30 --crash 20 --seed {seed}"
   summary = output_of(command)
   events = output_of("{command} --trace").strip_suffix(summary)
     else panic("a traced run ends with the same summary")

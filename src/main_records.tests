@@ -21,7 +21,8 @@ test "a file that's missing is refused" {
 }
 
 test "a standard that the records don't mention is refused" {
-  expect refusal_of("run mass.txt north/kilogram") == "the records don't mention north/kilogram"
+  expect refusal_of("run examples/mass.txt north/kilogram")
+    == "the records don't mention north/kilogram"
 }
 
 // Each is a reason to refuse a line, and the first that applies is the one to give.

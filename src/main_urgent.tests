@@ -96,7 +96,7 @@ test "--urgent leaves the list sorted" {
 
 test "--urgent changes nothing for the standard, or outside the recall" (seed: u64) {
   name = each("national/kilogram", "national/thermometer", "bakery/oven-probe")
-  command = "run mass.txt national/kilogram --trace --crash 20 --seed {seed}"
+  command = "run examples/mass.txt national/kilogram --trace --crash 20 --seed {seed}"
   expect output_of("{command} --urgent {name}") == output_of(command)
 }
 
