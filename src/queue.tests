@@ -24,7 +24,10 @@ test "each instrument comes out once with its earliest day, by day and hurried o
     taken.push(suspicion)
   }
 
-  expect taken.sorted() == earliest.map((instrument, kept) => from(kept.0, instrument)).sorted()
+  expect taken.sorted_by(each => each.instrument)
+    == earliest
+      .map((instrument, kept) => from(kept.0, instrument))
+      .sorted_by(each => each.instrument)
   expect taken.map(each => (not earliest[each.instrument].1, each.since)).is_sorted()
 }
 

@@ -17,7 +17,6 @@ pub data Suspicion { since: Day, instrument: Instrument }
 pub spec data ChainLength { links: Int }
 
 Instrument is Ordered
-Suspicion is Ordered
 
 // What one lab has on file: the calibrations that it carried out, and those that it received. They
 // are filed by their reference, and a dated one as the suspicion that it would pass on.
